@@ -1,0 +1,14 @@
+# Notes
+
+## Open questions
+- SPEC.md doesn't say whether a separator has to be a key itself. Here it's the shortest string of bytes that divides two pages, so it's usually a truncated key, which has bounds but can't be decoded.
+- SPEC.md doesn't say how long a "long fraction" is. Here there's no limit on its size.
+
+## Rules that must always hold
+1. Comparing two keys as bytes gives the order of their values, including negative values and whole numbers.
+2. Equal fractions have the same key, however they were written.
+3. A key decodes to exactly the value that it was made from.
+4. A value has only one key: any other spelling of it is rejected.
+5. The bounds from a truncated key contain the original value, wherever the key was cut.
+6. A separator never sends a search to the wrong page.
+7. Damaged bytes never crash a reader, or make it allocate for data that isn't there.

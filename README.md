@@ -1,0 +1,2 @@
+# fractionkey
+Encodes exact fractions as keys whose byte order is their numerical order.
