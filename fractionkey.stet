@@ -15,10 +15,24 @@
 // A larger term makes |x| larger in the first position, smaller in the second, and so on. So the
 // bits of every other term are inverted, starting from the second if x is 0 or more, and from the
 // first if it's negative. The end counts as a term for this.
+//
+// No key is a prefix of another, so two keys differ before either one's padding.
 
 pub module
 
 import ./src/euclid
+import ./src/reader { Reader }
+import ./src/recurrence
+
+// Why some bytes aren't a key: `truncated`, `trailing_bytes`, `no_terms`, `negative_zero`,
+// `last_term_is_one` or `bad_padding`.
+pub type BadKey = reader.BadKey
+
+pub data TooLarge {}
+
+TooLarge is Shown {
+  fn text(self) -> Text { "the key's numerator or denominator doesn't fit in an Int" }
+}
 
 pub data ZeroDenominator {}
 
@@ -38,6 +52,34 @@ pub fn append_ints(edit out: List<u8>, numerator: Int, denominator: Int) fails Z
   if denominator == 0 { fail ZeroDenominator {} }
   is_negative = numerator != 0 and (numerator < 0) != (denominator < 0)
   euclid.write_word_key(edit out, is_negative, magnitude(numerator), magnitude(denominator))
+}
+
+// Returns a key's numerator and denominator in lowest terms, with the sign on the numerator. It
+// doesn't allocate. `TooLarge` means that the key is valid, but one of them doesn't fit.
+pub fn decode_ints(key: [u8]) -> (Int, Int) fails BadKey | TooLarge {
+  var terms = Reader.open(key) else fail BadKey.truncated
+  words = recurrence.read_words(edit terms)
+  size = if words is none { key_size(key) } else { terms.bytes_read() }
+  if size < key.size { fail BadKey.trailing_bytes }
+
+  (above, below) = words else fail TooLarge {}
+  numerator = Int.of(if terms.is_negative { -i128(above) } else { i128(above) })
+    else fail TooLarge {}
+  denominator = Int.of(below) else fail TooLarge {}
+  (numerator, denominator)
+}
+
+// Checks the key that `bytes` starts with, and returns its size, so that you can find what follows
+// it. It takes linear time, and doesn't allocate.
+pub fn key_size(bytes: [u8]) -> Size fails BadKey {
+  var terms = Reader.open(bytes) else fail BadKey.truncated
+  loop {
+    match terms.next() {
+      :word(_) | :long => {}
+      :end => return terms.bytes_read()
+      :cut => fail BadKey.truncated
+    }
+  }
 }
 
 fn magnitude(n: Int) -> u64 { u64(i128(n).abs()) }

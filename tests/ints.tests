@@ -1,5 +1,7 @@
 import big { Integer }
-import fractionkey { ZeroDenominator, append_ints, encode_ints }
+import fractionkey {
+  BadKey, TooLarge, ZeroDenominator, append_ints, decode_ints, encode_ints, key_size,
+}
 import ./plain
 
 // Numbers on each side of every power of two, where a term's width changes.
@@ -74,4 +76,57 @@ test "appending keeps what was there, even when it fails" (before: List<u8>, num
   expect append_ints(edit out, numerator, 0) fails ZeroDenominator {}
   append_ints(edit out, numerator, 7)
   expect out == before + encode_ints(numerator, 7)
+}
+
+fn expect_round_trip(numerator: Int, denominator: Int) {
+  common = Int(u64(i128(numerator).abs()).gcd(u64(denominator)))
+  key = encode_ints(numerator, denominator)
+  expect decode_ints(key) == (numerator / common, denominator / common)
+}
+
+type Positive = Int where it > 0
+
+test "a key decodes to lowest terms" (numerator: Int, denominator: Positive) {
+  expect_round_trip(numerator, denominator)
+}
+
+test "a key decodes to lowest terms at every width" {
+  other = each(1, 3, 1_000_003, Int.max_value())
+  for n in edges() {
+    expect_round_trip(n, other)
+    if n > 0 { expect_round_trip(-other, n) }
+  }
+}
+
+test "a value that's just too large for Ints is reported as that" {
+  expect decode_ints(encode_ints(Int.min_value(), -1)) fails TooLarge {}
+  expect decode_ints(encode_ints(1, Int.min_value())) fails TooLarge {}
+
+  // The first has one long term, and the second has many short ones.
+  key = plain.key(Integer.from_int(3).pow(50), Integer.from_int(2).pow(each(0, 79)))
+  expect decode_ints(key) fails TooLarge {}
+  expect decode_ints(key[..key.size - 1]) fails BadKey.truncated
+  expect decode_ints(key + [0]) fails BadKey.trailing_bytes
+}
+
+test "each noncanonical spelling is rejected" {
+  expect decode_ints(plain.bytes("1 1111")) fails BadKey.no_terms
+  expect decode_ints(plain.bytes("0 0000")) fails BadKey.no_terms
+  expect decode_ints(plain.bytes("0 1 1111")) fails BadKey.negative_zero
+  expect decode_ints(plain.bytes("1 0 1 1111")) fails BadKey.last_term_is_one
+  expect decode_ints(plain.bytes("1 0 0000 01")) fails BadKey.bad_padding
+  expect decode_ints(plain.bytes("1 100 0000 00000000")) fails BadKey.trailing_bytes
+}
+
+test "a key that's cut anywhere is truncated" (numerator: Int, denominator: Positive) {
+  key = encode_ints(numerator, denominator)
+  for size in 0..key.size {
+    expect decode_ints(key[..size]) fails BadKey.truncated
+    expect key_size(key[..size]) fails BadKey.truncated
+  }
+}
+
+test "a key's size is found whatever follows it" (n: Int, d: Positive, rest: List<u8>) {
+  key = encode_ints(n, d)
+  expect key_size(key + rest) == key.size
 }
