@@ -21,8 +21,12 @@
 pub module
 
 import ./src/euclid
+import ./src/fraction
 import ./src/reader { Reader }
 import ./src/recurrence
+
+pub type Fraction = fraction.Fraction
+pub type ZeroDenominator = fraction.ZeroDenominator
 
 // Why some bytes aren't a key: `truncated`, `trailing_bytes`, `no_terms`, `negative_zero`,
 // `last_term_is_one` or `bad_padding`.
@@ -34,10 +38,16 @@ TooLarge is Shown {
   fn text(self) -> Text { "the key's numerator or denominator doesn't fit in an Int" }
 }
 
-pub data ZeroDenominator {}
+// Returns a value's key. Equal values have the same key, whether or not they're in lowest terms.
+pub fn encode(value: Fraction) -> List<u8> {
+  var key = List<u8>()
+  append(edit key, value)
+  key
+}
 
-ZeroDenominator is Shown {
-  fn text(self) -> Text { "a fraction's denominator can't be 0" }
+// Like `encode`, but adds the key to the end of `out`.
+pub fn append(edit out: List<u8>, value: Fraction) {
+  euclid.write_key(edit out, value.numerator.negative, value.numerator.magnitude, value.denominator)
 }
 
 // Returns the key of numerator / denominator, which needn't be in lowest terms.

@@ -1,6 +1,25 @@
 // Expands a fraction into its terms by Euclid's algorithm, and writes them as a key.
 
+import big { Nat }
 import ./writer { Writer }
+
+pub fn write_key(edit out: List<u8>, is_negative: Bool, numerator: Nat, denominator: Nat) {
+  require denominator.limbs.size > 0
+
+  if denominator.limbs.size == 1 and numerator.to_u64() is some(word) and word < u64.max_value() {
+    return write_word_key(edit out, is_negative, word, denominator.limbs[0])
+  }
+
+  var writer = Writer(is_negative)
+  var larger = numerator.add(denominator), smaller = copy denominator
+  while larger.limbs.size > 1 {
+    division = larger.div_rem(smaller) else return writer.finish(edit out)
+    writer.term(edit out, division.quotient)
+    larger = replace(edit smaller, division.remainder)
+  }
+
+  finish_in_words(edit writer, edit out, larger.limbs[0], smaller.low_limbs(1)[0])
+}
 
 pub fn write_word_key(edit out: List<u8>, is_negative: Bool, numerator: u64, denominator: u64) {
   require denominator > 0, numerator < u64.max_value()

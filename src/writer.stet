@@ -1,5 +1,6 @@
 // Writes a key's sign, terms and end as bits.
 
+import big { Nat }
 import ./header { Code, WordWidth }
 
 const word_headers: List<Code> = List.filled_by(64, i => header.of_word(i + 1))
@@ -33,6 +34,25 @@ pub inline fn Writer.word_term(edit self, edit out: List<u8>, term: u64) {
     @put(edit out, rest, digits)
   }
 
+  @inversion = ~@inversion
+}
+
+pub fn Writer.term(edit self, edit out: List<u8>, term: Nat) {
+  require term.limbs.size > 0
+
+  top = term.limbs.size - 1
+  if top == 0 { return @word_term(edit out, term.limbs[0]) }
+
+  // A long term's header may not fit in a word, so it's written in parts.
+  top_digits = term.limbs[top].bit_width() - 1
+  excess = u64(64 * top + top_digits + 1 - header.max_unary_width)
+  run = header.unary(excess.bit_width())
+  @put(edit out, header.escape.bits, header.escape.size)
+  @put(edit out, run.bits, run.size)
+  @put(edit out, excess, run.size - 1)
+
+  if top_digits > 0 { @put(edit out, term.limbs[top], top_digits) }
+  for limb in reverse term.limbs[..top] { @put(edit out, limb, 64) }
   @inversion = ~@inversion
 }
 

@@ -1,0 +1,42 @@
+import big { Integer, Nat }
+
+pub data ZeroDenominator {}
+
+pub ZeroDenominator is Shown {
+  fn text(self) -> Text { "a fraction's denominator can't be 0" }
+}
+
+// An exact fraction of any size. It's kept as it was written, since reducing it would cost as much
+// as encoding it. So `==` tells 1/2 from 2/4, and `compare` doesn't.
+pub data Fraction { numerator: Integer, denominator: Nat } where denominator.limbs.size > 0
+
+pub Fraction is Shown {
+  fn text(self) -> Text {
+    if @denominator.limbs == [1] { "{@numerator}" } else { "{@numerator}/{@denominator}" }
+  }
+}
+
+pub fn Fraction.new(take numerator: Integer, take denominator: Integer) -> Fraction
+    fails ZeroDenominator {
+  if denominator.is_zero() { fail ZeroDenominator {} }
+  is_negative = numerator.negative != denominator.negative
+  Fraction {
+    numerator: Integer.from_sign_and_magnitude(is_negative, numerator.magnitude),
+    denominator: denominator.magnitude,
+  }
+}
+
+pub fn Fraction.from_ints(numerator: Int, denominator: Int) -> Fraction fails ZeroDenominator {
+  Fraction(Integer.from_int(numerator), Integer.from_int(denominator))
+}
+
+// Returns -1, 0 or 1, as this value is less than, equal to or greater than `other`.
+pub fn Fraction.compare(self, other: Fraction) -> Int {
+  spec mine = @numerator.value() * other.denominator.value()
+  spec theirs = other.numerator.value() * @denominator.value()
+
+  claim result == if mine < theirs { -1 } else if mine == theirs { 0 } else { 1 }
+
+  left = @numerator.mul(other.denominator.to_integer())
+  left.compare(other.numerator.mul(@denominator.to_integer()))
+}

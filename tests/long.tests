@@ -1,0 +1,67 @@
+import big { Integer, Nat }
+import fractionkey { Fraction, ZeroDenominator, encode, encode_ints }
+import random
+import ./plain
+import ./samples
+
+test "a Fraction has the same key as its Ints" (numerator: Int, denominator: Int) {
+  if denominator == 0 {
+    expect Fraction.from_ints(numerator, denominator) fails ZeroDenominator {}
+  } else {
+    expect encode(Fraction.from_ints(numerator, denominator)) == encode_ints(numerator, denominator)
+  }
+}
+
+test "a fraction prints as it was written, with the sign in front" {
+  expect "{Fraction.from_ints(2, -4)} {Fraction.from_ints(-3, -1)}" == "-2/4 3"
+}
+
+test "long keys match the plain encoder's" (seed: Int) {
+  var rng = random.new(seed)
+  for max_terms in [1, 3, 10, 200] {
+    value = samples.fraction(edit rng, max_terms)
+    expect encode(value) == plain.key(value.numerator, value.denominator.to_integer())
+  }
+}
+
+test "keys match the plain encoder's at the edges of a limb" {
+  var edges = List<Integer>()
+  for shift in [1, 63, 64, 65, 127, 128, 129, 192, 256] {
+    for offset in -1..=1 { edges.push(Integer.from_int(1).shl(shift).add_int(offset)) }
+  }
+
+  for n in edges {
+    for d in edges {
+      expect encode(Fraction(n, d)) == plain.key(n, d)
+      expect encode(Fraction(n, d.neg())) == plain.key(n, d.neg())
+    }
+  }
+}
+
+test "a common factor doesn't change the key" (seed: Int) {
+  var rng = random.new(seed)
+  for max_terms in [1, 3, 10, 100] {
+    value = samples.fraction(edit rng, max_terms)
+    width = 1 + rng.below(300)
+    factor = samples.number(edit rng, width).to_integer().neg()
+    scaled = Fraction(value.numerator.mul(factor), value.denominator.to_integer().mul(factor))
+    expect encode(scaled) == encode(value)
+  }
+}
+
+test "fractions that share their first terms sort by value" (seed: Int) {
+  var rng = random.new(seed)
+  stem = samples.terms(edit rng, 30)
+  var values = List<Fraction>()
+  for is_negative in [false, true] {
+    values.push(samples.value_of(is_negative, stem))
+    for _ in 0..4 {
+      values.push(samples.value_of(is_negative, stem + samples.terms(edit rng, 3)))
+    }
+  }
+
+  keys = values.map(value => encode(value))
+  for i, a in values {
+    for j, b in values { expect (keys[i] < keys[j]) == (a.compare(b) < 0) }
+  }
+}
