@@ -23,7 +23,7 @@ pub module
 import ./src/euclid
 import ./src/fraction
 import ./src/reader { Reader }
-import ./src/recurrence
+import ./src/recurrence { Expansion }
 
 pub type Fraction = fraction.Fraction
 pub type ZeroDenominator = fraction.ZeroDenominator
@@ -64,6 +64,15 @@ pub fn append_ints(edit out: List<u8>, numerator: Int, denominator: Int) fails Z
   euclid.write_word_key(edit out, is_negative, magnitude(numerator), magnitude(denominator))
 }
 
+// Returns a key's value in lowest terms. It accepts only what `encode` writes.
+pub fn decode(key: [u8]) -> Fraction fails BadKey {
+  var terms = Reader.open(key) else fail BadKey.truncated
+  expansion = Expansion.read(edit terms)
+  if not expansion.is_complete { fail BadKey.truncated }
+  if terms.bytes_read() < key.size { fail BadKey.trailing_bytes }
+  expansion.value()
+}
+
 // Returns a key's numerator and denominator in lowest terms, with the sign on the numerator. It
 // doesn't allocate. `TooLarge` means that the key is valid, but one of them doesn't fit.
 pub fn decode_ints(key: [u8]) -> (Int, Int) fails BadKey | TooLarge {
@@ -85,7 +94,7 @@ pub fn key_size(bytes: [u8]) -> Size fails BadKey {
   var terms = Reader.open(bytes) else fail BadKey.truncated
   loop {
     match terms.next() {
-      :word(_) | :long => {}
+      :word(_) | :long(_) => {}
       :end => return terms.bytes_read()
       :cut => fail BadKey.truncated
     }

@@ -2,6 +2,7 @@
 
 must not panic
 
+import big { Nat }
 import ./header
 
 pub type BadKey =
@@ -26,7 +27,10 @@ pub BadKey is Shown {
 }
 
 // A `long` term is one that doesn't fit in a word. `cut` means that the bytes ran out.
-pub type Item = word(u64) | long | end | cut
+pub type Item = word(u64) | long(Digits) | end | cut
+
+// Where a term's digits are, after its leading 1. A caller that only checks a key never loads them.
+pub type Digits { start: BitCount, count: BitCount, inversion: u64 }
 
 // No key in memory has a term whose width takes more than this many digits after its leading 1.
 const max_width_digits = 56
@@ -94,6 +98,18 @@ pub inline fn Reader.next(edit self) -> Item fails BadKey {
   :word(short.term)
 }
 
+// Returns the number that has a leading 1 and then these digits.
+pub fn Reader.load(self, digits: Digits) -> Nat {
+  var limbs = List<u64>()
+  limbs.reserve(digits.count / 64 + 1)
+  for i in 1..=digits.count / 64 {
+    limbs.push(bits_at(@bytes, digits.start + digits.count - 64 * i) ^ digits.inversion)
+  }
+
+  limbs.push(after_one(bits_at(@bytes, digits.start) ^ digits.inversion, digits.count % 64))
+  Nat { limbs }
+}
+
 // Says why a key can't end after the terms that have been read, or returns none if it can.
 fn Reader.end_refusal(self) -> BadKey? {
   // The sign takes one bit, and so does the term 1.
@@ -125,7 +141,12 @@ inline fn Reader.next_from_bytes(edit self) -> Item fails BadKey {
 
   if header_size + digits > left { return :cut }
   start = @at + header_size
-  item: Item = if digits < 64 { :word(after_one(@peek(start), digits)) } else { :long }
+  item: Item = if digits < 64 {
+    :word(after_one(@peek(start), digits))
+  } else {
+    :long(Digits { start, count: digits, inversion: @inversion })
+  }
+
   @move_to(start + digits)
   @passed_term(digits == 0)
   item
