@@ -33,3 +33,31 @@ pub fn Batch.prepend_to(self, edit a: [u64], edit b: [u64]) -> (u64, u64) {
 
   (a_carry, b_carry)
 }
+
+// Undoes `prepend_to`. The terms of a / b have to start with the run's.
+pub inline fn Batch.remove_from(self, edit a: [u64], edit b: [u64]) {
+  require a.size == b.size
+
+  // The determinant is 1 or -1, so its low bits say which. Each call becomes a loop of its own.
+  if @p *% @last_q -% @last_p *% @q == 1 {
+    @apply_inverse(edit a, edit b, is_negated: false)
+  } else {
+    @apply_inverse(edit a, edit b, is_negated: true)
+  }
+}
+
+inline fn Batch.apply_inverse(self, edit a: [u64], edit b: [u64], is_negated: Bool) {
+  require a.size == b.size
+
+  var a_carry = 0, b_carry = 0
+  for i in 0..a.size {
+    a_part = i128(@last_q) * a[i] - i128(@last_p) * b[i]
+    b_part = i128(@p) * b[i] - i128(@q) * a[i]
+    a_sum = if is_negated { a_carry - a_part } else { a_carry + a_part }
+    b_sum = if is_negated { b_carry - b_part } else { b_carry + b_part }
+    a[i] = u64.wrap(a_sum)
+    b[i] = u64.wrap(b_sum)
+    a_carry = Int(a_sum >> 64)
+    b_carry = Int(b_sum >> 64)
+  }
+}

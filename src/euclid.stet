@@ -1,6 +1,8 @@
 // Expands a fraction into its terms by Euclid's algorithm, and writes them as a key.
 
-import big { Nat }
+import big { Nat, NatDivision }
+import ./batch { Batch }
+import ./tail { Tail }
 import ./writer { Writer }
 
 pub fn write_key(edit out: List<u8>, is_negative: Bool, numerator: Nat, denominator: Nat) {
@@ -11,14 +13,82 @@ pub fn write_key(edit out: List<u8>, is_negative: Bool, numerator: Nat, denomina
   }
 
   var writer = Writer(is_negative)
-  var larger = numerator.add(denominator), smaller = copy denominator
-  while larger.limbs.size > 1 {
-    division = larger.div_rem(smaller) else return writer.finish(edit out)
-    writer.term(edit out, division.quotient)
-    larger = replace(edit smaller, division.remainder)
+  var rest = Tail(numerator.add(denominator), copy denominator)
+  while rest.above.size > 1 {
+    batch = write_certain_terms(edit writer, edit out, rest)
+    if batch != Batch {} {
+      rest.remove_batch(batch)
+      continue
+    }
+
+    // A large term or the end is near, and only a full division can settle it.
+    (above, below) = rest.into_parts()
+    NatDivision { quotient, remainder } = above.div_rem(below) else return writer.finish(edit out)
+    writer.term(edit out, quotient)
+    rest = Tail(below, remainder)
   }
 
-  finish_in_words(edit writer, edit out, larger.limbs[0], smaller.low_limbs(1)[0])
+  finish_in_words(edit writer, edit out, rest.above[0], rest.below[0])
+}
+
+// Writes and returns the terms that follow from the top 128 bits of `rest`, whatever its other bits
+// are. This is Lehmer's method, in two rounds that each work on single words.
+inline fn write_certain_terms(edit writer: Writer, edit out: List<u8>, rest: Tail) -> Batch {
+  require rest.above.size > 1
+
+  top = rest.above.size - 1
+  shift = rest.above[top].leading_zeros()
+  var above = [shifted_limb(rest.above, top - 1, shift), shifted_limb(rest.above, top, shift)]
+  var below = [shifted_limb(rest.below, top - 1, shift), shifted_limb(rest.below, top, shift)]
+  first = write_round(edit writer, edit out, Batch {}, above[1], below[1])
+
+  // This multiplies the error from the ignored bits by less than 2^31. The second round then drops
+  // at least 33 bits, so each of its words is less than 2 below the true value, or 1 above it.
+  first.remove_from(edit above, edit below)
+  gap = above[1].leading_zeros()
+  write_round(
+    edit writer,
+    edit out,
+    first,
+    shifted_limb(above, 1, gap),
+    shifted_limb(below, 1, gap),
+  )
+}
+
+// While remainders are at least this, a round's p + last_p is under 2^31. So the error in its words
+// moves a remainder, or its distance from the divisor, by less than 3 * 2^31. If both are at least
+// this, the true remainder is strictly between 0 and the divisor, and the quotient is right.
+const margin = u64(1) << 33
+
+// Writes the certain terms of an approximate ratio, and returns `earlier` with those added.
+fn write_round(
+  edit writer: Writer,
+  edit out: List<u8>,
+  earlier: Batch,
+  dividend: u64,
+  divisor: u64,
+) -> Batch {
+  var batch = earlier, larger = dividend, smaller = divisor
+  while smaller != 0 {
+    decreases smaller
+
+    term = larger / smaller
+    remainder = larger % smaller
+    if remainder < margin or smaller - remainder < margin { break }
+    (larger, smaller) = (smaller, remainder)
+    writer.word_term(edit out, term)
+    batch = batch.extended(term) else panic("a batch has room for two rounds")
+  }
+
+  batch
+}
+
+// Returns limb `at` of a number that's been shifted left.
+inline fn shifted_limb(limbs: [u64], at: Size, shift: Int) -> u64 {
+  require at < limbs.size, 0 <= shift < 64
+
+  lower = if at > 0 { limbs[at - 1] } else { u64(0) }
+  (limbs[at] <<% shift) | ((lower >> 1) >> (63 - shift))
 }
 
 pub fn write_word_key(edit out: List<u8>, is_negative: Bool, numerator: u64, denominator: u64) {

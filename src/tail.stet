@@ -3,7 +3,8 @@ import ./batch { Batch }
 
 // The value of a continued fraction from some term on, as above / below, which is at least 1. Both
 // are limbs, with the lowest first, and are changed in place. If `below` is 0, there are no terms.
-pub type Tail { above: List<u64>, below: List<u64> } where above.size == below.size, above.size > 0
+pub type Tail { pub readonly above: List<u64>, pub readonly below: List<u64> }
+  where above.size == below.size, above.size > 0
 
 pub fn Tail.new(take above: Nat, take below: Nat) -> Tail {
   require 0 < above.limbs.size, below.limbs.size <= above.limbs.size
@@ -26,6 +27,18 @@ pub fn Tail.prepend_batch(edit self, batch: Batch) {
   if above_top > 0 {
     @above.push(above_top)
     @below.push(below_top)
+  }
+}
+
+// The tail has to start with the batch's terms.
+pub fn Tail.remove_batch(edit self, batch: Batch) {
+  batch.remove_from(edit @above, edit @below)
+
+  // A batch takes less than a limb off a number.
+  top = @above.size - 1
+  if top > 0 and @above[top] == 0 {
+    @above.truncate(top)
+    @below.truncate(top)
   }
 }
 

@@ -65,3 +65,18 @@ test "fractions that share their first terms sort by value" (seed: Int) {
     for j, b in values { expect (keys[i] < keys[j]) == (a.compare(b) < 0) }
   }
 }
+
+// The top bits of these can't tell which side of a short fraction they're on. Every length of that
+// fraction is tried, so that the doubtful term falls at every place in a batch.
+test "a fraction that's barely off a shorter one gets the right terms" (seed: Int) {
+  var rng = random.new(seed), stem = List<Nat>()
+  max_term = [1, 3, 40][rng.below(3)]
+  for _ in 0..100 {
+    stem.push(Nat.from_u64(u64(1 + rng.below(max_term))))
+    width = 2 + rng.below(200)
+    large = samples.number(edit rng, width)
+    for terms in [stem + [large, large], stem + [Nat.from_u64(1), large, large]] {
+      expect encode(samples.value_of(false, terms)) == plain.key_of_terms(false, terms)
+    }
+  }
+}
