@@ -22,11 +22,17 @@ pub module
 
 import ./src/euclid
 import ./src/fraction
+import ./src/interval
 import ./src/reader { Reader }
 import ./src/recurrence { Expansion }
 
 pub type Fraction = fraction.Fraction
 pub type ZeroDenominator = fraction.ZeroDenominator
+
+// An interval, with a `lower` and an `upper` Bound. Each is `unbounded`, `inclusive(Fraction)` or
+// `exclusive(Fraction)`.
+pub type Bounds = interval.Bounds
+pub type Bound = interval.Bound
 
 // Why some bytes aren't a key: `truncated`, `trailing_bytes`, `no_terms`, `negative_zero`,
 // `last_term_is_one` or `bad_padding`.
@@ -99,6 +105,24 @@ pub fn key_size(bytes: [u8]) -> Size fails BadKey {
       :cut => fail BadKey.truncated
     }
   }
+}
+
+// Returns an interval that contains every value whose key starts with `prefix`. It fails if no key
+// does. A whole key gives just its own value, and no bytes give all values.
+//
+// The interval contains no other value, with one exception. A few bytes can announce a term that
+// would fill memory, so a bound that would need more than `max_missing_bits` of the cut term to be
+// filled in is moved outward instead.
+pub fn bounds(prefix: [u8], max_missing_bits: Size = 4096) -> Bounds fails BadKey {
+  var terms = Reader.open(prefix) else return Bounds { lower: :unbounded, upper: :unbounded }
+  known = Expansion.read(edit terms)
+  if not known.is_complete {
+    return interval.around(known, terms.cut_term(), max_missing_bits)
+  }
+
+  if terms.bytes_read() < prefix.size { fail BadKey.trailing_bytes }
+  value = known.value()
+  Bounds { lower: :inclusive(value), upper: :inclusive(value) }
 }
 
 fn magnitude(n: Int) -> u64 { u64(i128(n).abs()) }

@@ -32,6 +32,26 @@ pub type Item = word(u64) | long(Digits) | end | cut
 // Where a term's digits are, after its leading 1. A caller that only checks a key never loads them.
 pub type Digits { start: BitCount, count: BitCount, inversion: u64 }
 
+// What's known of a term whose code was cut short. It has the bits of `leading`, and then some that
+// are missing.
+pub data CutTerm {
+  leading: Nat,
+  fewest_missing: Int,
+
+  // This is none if there's no limit, or none that a key in memory could reach.
+  most_missing: Int?,
+  is_first: Bool,
+  is_inverted: Bool,
+
+  // Whether a canonical key could have its end here, and whether it could have a 1 and then its
+  // end.
+  can_be_end: Bool,
+  can_end_with_one: Bool,
+}
+
+// A `term` has the header's size, and the count of digits that follow it.
+type Header = term(u8, BitCount) | enormous | end
+
 // No key in memory has a term whose width takes more than this many digits after its leading 1.
 const max_width_digits = 56
 
@@ -110,6 +130,31 @@ pub fn Reader.load(self, digits: Digits) -> Nat {
   Nat { limbs }
 }
 
+// Describes the incomplete term, after `next` has returned `cut`.
+pub fn Reader.cut_term(self) -> CutTerm {
+  // Headers sort by width, so filling the missing bits with zeros and with ones gives the extremes.
+  narrowest = read_header(offset => @peek(@at + offset) & ~@missing_mask(@at + offset))
+  widest = read_header(offset => @peek(@at + offset) | @missing_mask(@at + offset))
+
+  var present = Digits { start: 0, count: 0, inversion: @inversion }
+  var fewest_digits = 1 << max_width_digits
+  if narrowest is :term(size, digits) {
+    fewest_digits = digits
+    present.start = min(@at + size, 8 * @bytes.size)
+    present.count = 8 * @bytes.size - present.start
+  }
+
+  CutTerm {
+    leading: @load(present),
+    fewest_missing: fewest_digits - present.count,
+    most_missing: if widest is :term(_, digits) { digits - present.count } else { none },
+    is_first: @at == 1,
+    is_inverted: @inversion != 0,
+    can_be_end: widest is :end and @end_refusal() is none,
+    can_end_with_one: @at == 1 and not @is_negative,
+  }
+}
+
 // Says why a key can't end after the terms that have been read, or returns none if it can.
 fn Reader.end_refusal(self) -> BadKey? {
   // The sign takes one bit, and so does the term 1.
@@ -121,35 +166,40 @@ fn Reader.end_refusal(self) -> BadKey? {
 
 inline fn Reader.next_from_bytes(edit self) -> Item fails BadKey {
   left = 8 * @bytes.size - @at
-  ones = (~@peek(@at)).leading_zeros()
-  if ones >= header.end_mark.size {
-    if left < header.end_mark.size { return :cut }
-    if @end_refusal() is some(reason) { fail reason }
-    @move_to(@at + header.end_mark.size)
-    if @window.leading_zeros() < 8 * @bytes_read() - @at { fail :bad_padding }
-    return :end
-  }
+  match read_header(offset => @peek(@at + offset)) {
+    :term(size, count) if size + count <= left => {
+      start = @at + size
+      item: Item = if count < 64 {
+        :word(after_one(@peek(start), count))
+      } else {
+        :long(Digits { start, count, inversion: @inversion })
+      }
 
-  var header_size = ones + 1, digits = ones
-  if ones == header.max_unary_width {
-    run = (~@peek(@at + header.escape.size)).leading_zeros()
-    if run > max_width_digits { return :cut }
-    excess = after_one(@peek(@at + header.escape.size + run + 1), run)
-    header_size = header.escape.size + 2 * run + 1
-    digits = Int(excess) + header.max_unary_width - 1
+      @move_to(start + count)
+      @passed_term(count == 0)
+      item
+    }
+    :end if header.end_mark.size <= left => {
+      if @end_refusal() is some(reason) { fail reason }
+      @move_to(@at + header.end_mark.size)
+      if @window.leading_zeros() < 8 * @bytes_read() - @at { fail :bad_padding }
+      :end
+    }
+    else => :cut
   }
+}
 
-  if header_size + digits > left { return :cut }
-  start = @at + header_size
-  item: Item = if digits < 64 {
-    :word(after_one(@peek(start), digits))
-  } else {
-    :long(Digits { start, count: digits, inversion: @inversion })
-  }
+// `peek` returns the 64 bits at an offset from the header's start.
+inline fn read_header(peek: fn(u8) -> u64) -> Header {
+  ones = (~peek(0)).leading_zeros()
+  if ones < header.max_unary_width { return :term(u8(ones + 1), ones) }
+  if ones >= header.end_mark.size { return :end }
 
-  @move_to(start + digits)
-  @passed_term(digits == 0)
-  item
+  run = u8((~peek(u8(header.escape.size))).leading_zeros())
+  if run > max_width_digits { return :enormous }
+  after_run = u8(header.escape.size) + run + 1
+  excess = after_one(peek(after_run), run)
+  :term(after_run + run, Int(excess) + header.max_unary_width - 1)
 }
 
 inline fn Reader.passed_term(edit self, is_one: Bool) {
@@ -171,6 +221,14 @@ inline fn Reader.peek(self, at: Int) -> u64 {
   require at >= 0
 
   bits_at(@bytes, at) ^ @inversion
+}
+
+// Returns a 1 for each of the 64 bits from `at` that's past the end.
+fn Reader.missing_mask(self, at: Int) -> u64 {
+  require at >= 0
+
+  present = 8 * @bytes.size - at
+  if present >= 64 { 0 } else { u64.max_value() >> max(present, 0) }
 }
 
 // Returns the 64 bits that start at bit `at`, with zeros for any that are past the end.

@@ -1,0 +1,111 @@
+import big { Nat }
+import fractionkey { BadKey, Bound, Bounds, Fraction, bounds, encode, encode_ints }
+import random
+import ./plain
+import ./samples
+
+test "bounds narrow with each byte, worked by hand" {
+  key = encode_ints(355, 113)
+  shown = List.filled_by(key.size + 1, size => "{bounds(key[..size])}")
+  expect shown
+    == ["(-inf, inf)", "[3, 13/4]", "[355/113, 22/7)", "[355/113, 1442/459]", "[355/113, 355/113]"]
+}
+
+test "bytes that no key starts with have no bounds" {
+  expect bounds([each(u8(0x00), u8(0xff))]) fails BadKey.no_terms
+  expect bounds(plain.bytes("0 1 1111")) fails BadKey.negative_zero
+  expect bounds(plain.bytes("1 0 1 1111")) fails BadKey.last_term_is_one
+  expect bounds(plain.bytes("1 0 0000 10")) fails BadKey.bad_padding
+  expect bounds(encode_ints(1, 3) + [0]) fails BadKey.trailing_bytes
+}
+
+test "a small fraction is within bounds exactly when its key has the prefix" {
+  var values = List<(Fraction, List<u8>)>(), prefixes = Set<List<u8>>()
+  for n in -17..=17 {
+    for d in 1..=17 {
+      key = encode_ints(n, d)
+      for size in 0..=key.size { prefixes.add(key[..size]) }
+      values.push((Fraction.from_ints(n, d), key))
+    }
+  }
+
+  for prefix in prefixes {
+    interval = bounds(prefix)
+    for (value, key) in values { expect interval.contains(value) == key.starts_with(prefix) }
+  }
+}
+
+test "every cut of a long key has bounds that contain its value" (seed: Int, limit: u8) {
+  var rng = random.new(seed)
+  value = samples.fraction(edit rng, 40)
+  key = encode(value)
+  for size in 0..=key.size {
+    expect bounds(key[..size]).contains(value)
+    expect bounds(key[..size], max_missing_bits: limit).contains(value)
+    expect_tight(key[..size], bounds(key[..size]))
+  }
+}
+
+test "every prefix of two bytes has tight bounds, or is rejected" {
+  var accepted = 0
+  for n in 0..1 << 16 {
+    prefix = u16(n).be_bytes()
+    interval = bounds(prefix) catch _ { continue }
+    expect_tight(prefix, interval)
+    accepted += 1
+  }
+
+  expect accepted > 30_000
+}
+
+// Checks each end of an interval against the keys of values at it, just inside it and just outside.
+fn expect_tight(prefix: [u8], interval: Bounds) {
+  expect_edge(prefix, interval.lower, inward: 1)
+  expect_edge(prefix, interval.upper, inward: -1)
+}
+
+fn expect_edge(prefix: [u8], bound: Bound, inward: Int) {
+  match bound {
+    :unbounded => {
+      far = Fraction.from_ints(-inward * Int.max_value(), 1)
+      expect encode(Fraction { ..far, numerator: far.numerator.shl(5000) }).starts_with(prefix)
+    }
+    :inclusive(limit) | :exclusive(limit) => {
+      key = encode(limit)
+      expect key.starts_with(prefix) == (bound is :inclusive(_))
+      expect encode(nudged(limit, inward)).starts_with(prefix) == (key != prefix)
+      expect not encode(nudged(limit, -inward)).starts_with(prefix)
+    }
+  }
+}
+
+fn nudged(value: Fraction, direction: Int) -> Fraction {
+  Fraction {
+    numerator: value.numerator.shl(5000).add_int(direction),
+    denominator: value.denominator.shl(5000),
+  }
+}
+
+test "a term with too many missing bits widens the bounds" {
+  key = encode_ints(1 << 40, 1)
+  expect "{bounds(key[..3], max_missing_bits: 32)}" == "[{(1 << 40) - 1}, {(257 << 32) - 1})"
+  expect "{bounds(key[..3], max_missing_bits: 31)}" == "[{(1 << 39) - 1}, inf)"
+}
+
+test "a term that's wider than the default limit stays within bounds" {
+  terms = List.filled(each(0..3), Nat.from_u64(1)) + [Nat.from_u64(3).pow(3000)]
+  value = samples.value_of(each(false, true), terms)
+  key = encode(value)
+  for size in 0..=key.size { expect bounds(key[..size]).contains(value) }
+}
+
+test "a header that promises an enormous term gives small bounds" {
+  run = each(20, 40, 55, 56, 57, 63, 64, 65, 500)
+  prefix = plain.bytes("1 1110 {"1".repeat(run)} 0 {each("0", "1").repeat(run + 100)}")
+  for size in 3..=prefix.size {
+    interval = bounds(prefix[..size])
+    expect interval.upper == :unbounded
+    expect interval.lower is :inclusive(limit)
+      and 4096 <= limit.numerator.magnitude.bit_length() < 4300
+  }
+}
