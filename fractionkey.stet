@@ -44,6 +44,14 @@ TooLarge is Shown {
   fn text(self) -> Text { "the key's numerator or denominator doesn't fit in an Int" }
 }
 
+pub data OutOfOrder {}
+
+OutOfOrder is Shown {
+  fn text(self) -> Text {
+    "a separator needs a left key that's less than the right one"
+  }
+}
+
 // Returns a value's key. Equal values have the same key, whether or not they're in lowest terms.
 pub fn encode(value: Fraction) -> List<u8> {
   var key = List<u8>()
@@ -123,6 +131,66 @@ pub fn bounds(prefix: [u8], max_missing_bits: Size = 4096) -> Bounds fails BadKe
   if terms.bytes_read() < prefix.size { fail BadKey.trailing_bytes }
   value = known.value()
   Bounds { lower: :inclusive(value), upper: :inclusive(value) }
+}
+
+// Returns the shortest bytes that are above `left`, the last key of one page, and no greater than
+// `right`, the first key of the next. A search goes left if its key is less than the separator.
+// It's a prefix of `right`, so `bounds` can read it. The keys may have other bytes after them.
+pub fn separator(left: [u8], right: [u8]) -> List<u8> fails OutOfOrder {
+  claim succeeds == (left < right)
+  claim if succeeds {
+    left < result and result <= right and right.starts_with(result)
+  }
+
+  claim if succeeds {
+    every other: [u8] {
+      if left < other and other <= right { result.size <= other.size }
+    }
+  }
+
+  // No search is sent to the wrong page.
+  claim if succeeds {
+    every key: [u8] {
+      if key <= left { key < result }
+    }
+  }
+
+  claim if succeeds {
+    every key: [u8] {
+      if right <= key { result <= key }
+    }
+  }
+
+  if left >= right { fail OutOfOrder {} }
+  common = left.common_prefix(right).size
+  proof less_past(left, right, common)
+  shortest = right[..common + 1]
+  proof less_past(left, shortest, common)
+  proof less_past(right, shortest, common + 1)
+  prove every other: [u8] {
+    if left < other and other <= right { other.size > common }
+  } by {
+    short_bytes_divide_nothing(left, right, common, other)
+  }
+
+  shortest
+}
+
+// Bytes that end within the part that two keys have in common compare the same way with both.
+proof fn short_bytes_divide_nothing(left: [u8], right: [u8], common: Int, other: [u8]) {
+  require 0 <= common <= min(left.size, right.size), left[..common] == right[..common]
+
+  claim if other.size <= common and left < other { right < other }
+
+  if other.size <= common {
+    prove left[..other.size] == right[..other.size]
+    if left[..other.size] == other {
+      less_past(left, other, other.size)
+    } else {
+      less_before(left, other, other.size)
+      less_before(right, other, other.size)
+    }
+  }
 }
 
 fn magnitude(n: Int) -> u64 { u64(i128(n).abs()) }
