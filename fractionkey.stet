@@ -90,6 +90,8 @@ pub fn decode(key: [u8]) -> Fraction fails BadKey {
 // Returns a key's numerator and denominator in lowest terms, with the sign on the numerator. It
 // doesn't allocate. `TooLarge` means that the key is valid, but one of them doesn't fit.
 pub fn decode_ints(key: [u8]) -> (Int, Int) fails BadKey | TooLarge {
+  claim never allocates
+
   var terms = Reader.open(key) else fail BadKey.truncated
   words = recurrence.read_words(edit terms)
   size = if words is none { key_size(key) } else { terms.bytes_read() }
@@ -105,8 +107,14 @@ pub fn decode_ints(key: [u8]) -> (Int, Int) fails BadKey | TooLarge {
 // Checks the key that `bytes` starts with, and returns its size, so that you can find what follows
 // it. It takes linear time, and doesn't allocate.
 pub fn key_size(bytes: [u8]) -> Size fails BadKey {
+  claim never panics
+  claim never allocates
+  claim terminates
+
   var terms = Reader.open(bytes) else fail BadKey.truncated
   loop {
+    decreases terms.bits_left()
+
     match terms.next() {
       :word(_) | :long(_) => {}
       :end => return terms.bytes_read()

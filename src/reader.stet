@@ -94,7 +94,7 @@ pub type Reader {
   // All ones if the next term is inverted, and otherwise 0.
   inversion: u64,
   is_last_term_one: Bool = false,
-} where at + window_size <= 8 * bytes.size
+} where window_size < 64, at + window_size <= 8 * bytes.size
 
 // Reads the sign, or returns none if there are no bytes.
 pub inline fn Reader.open(bytes: [u8]) -> Reader? {
@@ -108,7 +108,11 @@ pub inline fn Reader.open(bytes: [u8]) -> Reader? {
 // How many bytes have been read, which is the key's size once its end has been.
 pub fn Reader.bytes_read(self) -> Size { (@at + 7) / 8 }
 
+pub fn Reader.bits_left(self) -> BitCount { 8 * @bytes.size - @at }
+
 pub inline fn Reader.next(edit self) -> Item fails BadKey {
+  claim if succeeds and result is :word(_) | :long(_) { @bits_left() < (old self).bits_left() }
+
   short = short_terms[Int((@window ^ @inversion) >> (64 - lookup_bits))]
   if short.size > @window_size { return @next_from_bytes() }
   @window = @window <<% short.size
@@ -165,7 +169,7 @@ fn Reader.end_refusal(self) -> BadKey? {
 }
 
 inline fn Reader.next_from_bytes(edit self) -> Item fails BadKey {
-  left = 8 * @bytes.size - @at
+  left = @bits_left()
   match read_header(offset => @peek(@at + offset)) {
     :term(size, count) if size + count <= left => {
       start = @at + size

@@ -23,6 +23,8 @@ pub type Expansion {
 pub inline fn Expansion.read(edit reader: Reader) -> Expansion fails BadKey {
   var steps = List<Step>(), last = Batch {}, is_complete = false
   loop {
+    decreases reader.bits_left()
+
     match reader.next() {
       :word(term) => last = last.extended(term) else start_batch(edit steps, last, term)
       :long(digits) => {
@@ -81,6 +83,8 @@ pub inline fn read_words(edit reader: Reader) -> (u64, u64)? fails BadKey {
   var numerator = u64(1), denominator = u64(0)
   var previous_numerator = u64(0), previous_denominator = u64(1)
   loop {
+    decreases reader.bits_left()
+
     match reader.next() {
       :word(term) => {
         next = try (try numerator.checked_mul(term)).checked_add(previous_numerator)
