@@ -21,6 +21,7 @@
 pub module
 
 import ./src/euclid
+import ./src/format
 import ./src/fraction
 import ./src/interval
 import ./src/reader { Reader }
@@ -54,6 +55,8 @@ OutOfOrder is Shown {
 
 // Returns a value's key. Equal values have the same key, whether or not they're in lowest terms.
 pub fn encode(value: Fraction) -> List<u8> {
+  tested claim result == format.key(value.numerator.value(), value.denominator.value())
+
   var key = List<u8>()
   append(edit key, value)
   key
@@ -66,6 +69,10 @@ pub fn append(edit out: List<u8>, value: Fraction) {
 
 // Returns the key of numerator / denominator, which needn't be in lowest terms.
 pub fn encode_ints(numerator: Int, denominator: Int) -> List<u8> fails ZeroDenominator {
+  claim fails == (denominator == 0)
+  tested claim if denominator > 0 { succeeds and result == format.key(numerator, denominator) }
+  tested claim if denominator < 0 { succeeds and result == format.key(-numerator, -denominator) }
+
   var key = List<u8>()
   append_ints(edit key, numerator, denominator)
   key
