@@ -178,7 +178,6 @@ pub fn separator(left: [u8], right: [u8]) -> List<u8> fails OutOfOrder {
 
   if left >= right { fail OutOfOrder {} }
   common = left.common_prefix(right).size
-  proof less_past(left, right, common)
   shortest = right[..common + 1]
   proof less_past(left, shortest, common)
   proof less_past(right, shortest, common + 1)
@@ -199,9 +198,7 @@ proof fn short_bytes_divide_nothing(left: [u8], right: [u8], common: Int, other:
 
   if other.size <= common {
     prove left[..other.size] == right[..other.size]
-    if left[..other.size] == other {
-      less_past(left, other, other.size)
-    } else {
+    if left[..other.size] != other {
       less_before(left, other, other.size)
       less_before(right, other, other.size)
     }

@@ -67,13 +67,11 @@ pub proof fn smaller_fractions_have_smaller_keys(a: Int, b: Int, c: Int, d: Int)
   claim not key(c, d).starts_with(key(a, b))
 
   if a >= 0 {
-    prove c > 0
     terms_keep_order(b + a, b, d + c, d)
-    prefix_keeps_order([true], term_bits(b + a, b), term_bits(d + c, d))
   } else if c < 0 {
+    // Of two negative values, the larger has the smaller magnitude.
     terms_keep_order(d - c, d, b - a, b)
     inverting_reverses_order(term_bits(d - c, d), term_bits(b - a, b))
-    prefix_keeps_order([false], inverted(term_bits(b - a, b)), inverted(term_bits(d - c, d)))
   }
 
   packing_keeps_order(key_bits(a, b), key_bits(c, d))
@@ -83,8 +81,6 @@ pub proof fn equal_fractions_have_equal_keys(a: Int, b: Int, c: Int, d: Int) {
   require b > 0, d > 0, a * d == c * b
 
   claim key(a, b) == key(c, d)
-
-  prove (a < 0) == (c < 0)
 
   if a < 0 {
     equal_ratios_have_equal_terms(b - a, b, d - c, d)
@@ -105,6 +101,8 @@ proof fn terms_keep_order(a: Int, b: Int, c: Int, d: Int) {
     terms_precede_the_end(a / b, rest)
   } else {
     other_rest = inverted(term_bits(d, c % d))
+
+    // Either the first terms decide, or the remainders do, whose reciprocals sort the other way.
     compare_by_division(a, b, c, d)
     if a / b < c / d {
       codes_keep_order(a / b, c / d)
@@ -123,11 +121,8 @@ proof fn equal_ratios_have_equal_terms(a: Int, b: Int, c: Int, d: Int) {
   claim term_bits(a, b) == term_bits(c, d)
   decreases b
 
-  prove (b == 0) == (d == 0)
-
   if b > 0 {
     compare_by_division(a, b, c, d)
-    compare_by_division(c, d, a, b)
     equal_ratios_have_equal_terms(b, a % b, d, c % d)
   }
 }
@@ -141,16 +136,6 @@ proof fn compare_by_division(a: Int, b: Int, c: Int, d: Int) {
 
 proof fn terms_precede_the_end(term: Int, rest: [Bool]) {
   claim precedes(code(term) + rest, [true, true, true, true])
-
-  ones = min(digits(term).size, 3)
-  prove precedes(unary(ones), [true, true, true, true]) by { cases ones }
-  suffixes_keep_order(unary(ones), [true, true, true, true], gamma(digits(term).size - 2), [])
-  suffixes_keep_order(
-    header(digits(term).size + 1),
-    [true, true, true, true],
-    digits(term) + rest,
-    [],
-  )
 }
 
 proof fn codes_keep_order(m: Int, n: Int) {
@@ -177,15 +162,7 @@ proof fn headers_keep_order(m: Int, n: Int) {
 
   claim precedes(header(m), header(n))
 
-  if m > 3 {
-    gamma_keeps_order(m - 3, n - 3)
-    prefix_keeps_order(unary(3), gamma(m - 3), gamma(n - 3))
-  } else {
-    unary_keeps_order(m - 1, min(n - 1, 3))
-    if n > 3 {
-      suffixes_keep_order(unary(m - 1), unary(3), [], gamma(n - 3))
-    }
-  }
+  if m > 3 { gamma_keeps_order(m - 3, n - 3) }
 }
 
 proof fn gamma_keeps_order(m: Int, n: Int) {
@@ -216,9 +193,7 @@ proof fn digits_keep_order(m: Int, n: Int) {
   claim digits(m).size <= digits(n).size
   claim if digits(m).size == digits(n).size { precedes(digits(m), digits(n)) }
 
-  if m / 2 == n / 2 {
-    prefix_keeps_order(digits(m / 2), [false], [true])
-  } else if m > 1 {
+  if m > 1 and m / 2 != n / 2 {
     digits_keep_order(m / 2, n / 2)
     if digits(m).size == digits(n).size {
       suffixes_keep_order(digits(m / 2), digits(n / 2), [m % 2 == 1], [n % 2 == 1])
@@ -257,17 +232,7 @@ proof fn packing_keeps_order(a: [Bool], b: [Bool]) {
   claim not packed(b).starts_with(packed(a))
 
   prove first_byte(a) < first_byte(b)
-      or (first_byte(a) == first_byte(b)
-        and a.size > 8
-        and b.size > 8
-        and precedes(a[8..], b[8..])) by {
-    unfold precedes(a, b) 9
-  }
+    or (first_byte(a) == first_byte(b) and a.size > 8 and b.size > 8 and precedes(a[8..], b[8..]))
 
-  if first_byte(a) == first_byte(b) {
-    packing_keeps_order(a[8..], b[8..])
-    less_past(packed(a), packed(b), 1)
-  } else {
-    less_past(packed(a), packed(b), 0)
-  }
+  if first_byte(a) == first_byte(b) { packing_keeps_order(a[8..], b[8..]) }
 }
