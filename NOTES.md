@@ -12,3 +12,9 @@
 5. The bounds from a truncated key contain the original value, wherever the key was cut.
 6. A separator never sends a search to the wrong page.
 7. Damaged bytes never crash a reader, or make it allocate for data that isn't there.
+
+## Other rules
+- A denominator may be negative, and the decoded fraction then has the sign on its numerator.
+- `bounds` of no bytes is all values, and of a whole key is just that value. It fails for bytes that no key starts with, including a key that has more columns after it.
+- `bounds` is as tight as possible, unless it would have to fill in more than 4,096 missing bits of one term. Then it's wider, and still contains the value. A caller can change that limit with `max_missing_bits`.
+- No key starts with a byte below 0x08 or above 0xf7, so an index can use those for nulls or for the ends of a range.
