@@ -19,6 +19,12 @@ test "bytes that no key starts with have no bounds" {
   expect bounds(encode_ints(1, 3) + [0]) fails BadKey.trailing_bytes
 }
 
+test "bytes that start below 0x08 or above 0xf7 aren't part of any key" {
+  first = u8(each(0..8) + each(0x00, 0xf8))
+  expect bounds([first]) fails BadKey.no_terms
+  expect bounds([first, 0x55]) fails BadKey.no_terms
+}
+
 test "a small fraction is within bounds exactly when its key has the prefix" {
   var values = List<(Fraction, List<u8>)>(), prefixes = Set<List<u8>>()
   for n in -17..=17 {

@@ -1,5 +1,5 @@
 import big { Integer, Nat }
-import fractionkey { Fraction, ZeroDenominator, encode, encode_ints }
+import fractionkey { Fraction, ZeroDenominator, append, encode, encode_ints }
 import random
 import ./plain
 import ./samples
@@ -22,6 +22,32 @@ test "long keys match the plain encoder's" (seed: Int) {
     value = samples.fraction(edit rng, max_terms)
     expect encode(value) == plain.key(value.numerator, value.denominator.to_integer())
   }
+}
+
+// Each key starts wherever the one before it ended, so the writer's words are at every alignment.
+test "appending long keys keeps what was there" (before: List<u8>, seed: Int) {
+  var rng = random.new(seed), out = copy before, expected = copy before
+  for max_terms in [200, 1, 10, 200] {
+    value = samples.fraction(edit rng, max_terms)
+    append(edit out, value)
+    expected.extend(plain.key(value.numerator, value.denominator.to_integer()))
+    expect out == expected
+  }
+}
+
+test "a long key can follow any number of bytes" {
+  before = List.filled(each(1..18), each(u8(0x00), u8(0xff)))
+  numerator = Integer.from_int(each(3, -3)).pow(201)
+  denominator = Integer.from_int(2).pow(each(0, 300, 600))
+  var out = copy before
+  append(edit out, Fraction(numerator, denominator))
+  expect out == before + plain.key(numerator, denominator)
+}
+
+test "the most extreme values leave the first bytes below 0x08 and above 0xf7 free" {
+  huge = Integer.from_int(1).shl(each(64, 5000))
+  expect encode(Fraction(huge, Integer.from_int(1)))[0] == 0xf7
+  expect encode(Fraction(huge, Integer.from_int(-1)))[0] == 0x08
 }
 
 test "keys match the plain encoder's at the edges of a limb" {
