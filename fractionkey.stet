@@ -130,17 +130,20 @@ pub fn key_size(bytes: [u8]) -> Size fails BadKey {
   }
 }
 
+// The most bits that `bounds` fills in, whatever limit it's given. A term of this size takes 2 MiB.
+pub const missing_bits_ceiling = 1 << 24
+
 // Returns an interval that contains every value whose key starts with `prefix`. It fails if no key
 // does. A whole key gives just its own value, and no bytes give all values.
 //
 // The interval contains no other value, with one exception. A few bytes can announce a term that
 // would fill memory, so a bound that would need more than `max_missing_bits` of the cut term to be
-// filled in is moved outward instead.
+// filled in is moved outward instead. A limit above `missing_bits_ceiling` counts as that.
 pub fn bounds(prefix: [u8], max_missing_bits: Size = 4096) -> Bounds fails BadKey {
   var terms = Reader.open(prefix) else return Bounds { lower: :unbounded, upper: :unbounded }
   known = Expansion.read(edit terms)
   if not known.is_complete {
-    return interval.around(known, terms.cut_term(), max_missing_bits)
+    return interval.around(known, terms.cut_term(), min(max_missing_bits, missing_bits_ceiling))
   }
 
   if terms.bytes_read() < prefix.size { fail BadKey.trailing_bytes }

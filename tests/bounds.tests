@@ -1,5 +1,7 @@
 import big { Nat }
-import fractionkey { BadKey, Bound, Bounds, Fraction, bounds, encode, encode_ints }
+import fractionkey {
+  BadKey, Bound, Bounds, Fraction, bounds, encode, encode_ints, missing_bits_ceiling,
+}
 import random
 import ./plain
 import ./samples
@@ -114,4 +116,30 @@ test "a header that promises an enormous term gives small bounds" {
     expect interval.lower is :inclusive(limit)
       and 4096 <= limit.numerator.magnitude.bit_length() < 4300
   }
+}
+
+// These used to stop the program for lack of memory.
+test "no limit lets damaged bytes fill memory" {
+  // The first two announce a width that can't be read, and the others a width of about 2^50.
+  prefix = each(
+    concat([[0xf7], List.filled(20, u8(0xff))]),
+    concat([[0x08], List.filled(20, u8(0x00))]),
+    plain.bytes("1 1110 {"1".repeat(50)} 0 {"0".repeat(60)}"),
+    plain.bytes("1 0 0001 {"0".repeat(50)} 1 {"1".repeat(60)}"),
+  )
+
+  interval = bounds(prefix, max_missing_bits: each(1 << 40, 1 << 56))
+  expect interval == bounds(prefix, max_missing_bits: missing_bits_ceiling)
+  for bound in [interval.lower, interval.upper] {
+    if bound is :inclusive(limit) | :exclusive(limit) {
+      expect limit.numerator.magnitude.bit_length() <= (1 << 24) + 8 * prefix.size
+      expect limit.denominator.bit_length() <= (1 << 24) + 8 * prefix.size
+    }
+  }
+}
+
+test "a raised limit gives tight bounds for a term that's wider than the default" {
+  key = encode(samples.value_of(each(false, true), [Nat.from_u64(3).pow(3000)]))
+  expect_tight(key[..10], bounds(key[..10], max_missing_bits: 1 << 56))
+  expect bounds(key[..10]) != bounds(key[..10], max_missing_bits: 1 << 56)
 }
