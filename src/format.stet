@@ -6,7 +6,7 @@ pub spec fn key(numerator: Int, denominator: Int) -> [u8] {
   packed(key_bits(numerator, denominator))
 }
 
-spec fn key_bits(numerator: Int, denominator: Int) -> [Bool] {
+pub spec fn key_bits(numerator: Int, denominator: Int) -> [Bool] {
   if numerator < 0 {
     return [false] + inverted(term_bits(denominator - numerator, denominator))
   }
@@ -14,33 +14,35 @@ spec fn key_bits(numerator: Int, denominator: Int) -> [Bool] {
   [true] + term_bits(denominator + numerator, denominator)
 }
 
-spec fn term_bits(above: Int, below: Int) -> [Bool] {
+pub spec fn term_bits(above: Int, below: Int) -> [Bool] {
   decreases below
 
-  if below <= 0 { return [true, true, true, true] }
+  if below <= 0 { return end_mark() }
   code(above / below) + inverted(term_bits(below, above % below))
 }
 
-spec fn code(term: Int) -> [Bool] { header(digits(term).size + 1) + digits(term) }
+pub spec fn end_mark() -> [Bool] { [true, true, true, true] }
 
-spec fn header(width: Int) -> [Bool] {
+pub spec fn code(term: Int) -> [Bool] { header(digits(term).size + 1) + digits(term) }
+
+pub spec fn header(width: Int) -> [Bool] {
   if width <= 3 { unary(width - 1) } else { unary(3) + gamma(width - 3) }
 }
 
-spec fn gamma(n: Int) -> [Bool] { unary(digits(n).size) + digits(n) }
+pub spec fn gamma(n: Int) -> [Bool] { unary(digits(n).size) + digits(n) }
 
-spec fn unary(ones: Int) -> [Bool] {
+pub spec fn unary(ones: Int) -> [Bool] {
   if ones <= 0 { [false] } else { [true] + unary(ones - 1) }
 }
 
 // The bits of n after its leading 1.
-spec fn digits(n: Int) -> [Bool] {
+pub spec fn digits(n: Int) -> [Bool] {
   if n < 2 { [] } else { digits(n / 2) + [n % 2 == 1] }
 }
 
-spec fn inverted(bits: [Bool]) -> [Bool] { bits.map(bit => not bit) }
+pub spec fn inverted(bits: [Bool]) -> [Bool] { bits.map(bit => not bit) }
 
-spec fn packed(bits: [Bool]) -> [u8] {
+pub spec fn packed(bits: [Bool]) -> [u8] {
   if bits.size == 0 { [] } else { [first_byte(bits)] + packed(bits[min(8, bits.size)..]) }
 }
 
@@ -55,7 +57,7 @@ spec fn bit(bits: [Bool], at: Int) -> Int {
 }
 
 // Whether two strings differ before either ends, and `a` has the 0 at the first difference.
-spec fn precedes(a: [Bool], b: [Bool]) -> Bool {
+pub spec fn precedes(a: [Bool], b: [Bool]) -> Bool {
   if a.size == 0 or b.size == 0 { return false }
   if a[0] == b[0] { precedes(a[1..], b[1..]) } else { b[0] }
 }
@@ -134,11 +136,11 @@ proof fn compare_by_division(a: Int, b: Int, c: Int, d: Int) {
   claim if a / b == c / d { c * b - a * d == (c % d) * b - (a % b) * d }
 }
 
-proof fn terms_precede_the_end(term: Int, rest: [Bool]) {
-  claim precedes(code(term) + rest, [true, true, true, true])
+pub proof fn terms_precede_the_end(term: Int, rest: [Bool]) {
+  claim precedes(code(term) + rest, end_mark())
 }
 
-proof fn codes_keep_order(m: Int, n: Int) {
+pub proof fn codes_keep_order(m: Int, n: Int) {
   require 1 <= m < n
 
   claim precedes(code(m), code(n))
@@ -157,7 +159,7 @@ proof fn codes_keep_order(m: Int, n: Int) {
   }
 }
 
-proof fn headers_keep_order(m: Int, n: Int) {
+pub proof fn headers_keep_order(m: Int, n: Int) {
   require 1 <= m < n
 
   claim precedes(header(m), header(n))
@@ -187,7 +189,7 @@ proof fn unary_keeps_order(m: Int, n: Int) {
   if m > 0 { unary_keeps_order(m - 1, n - 1) }
 }
 
-proof fn digits_keep_order(m: Int, n: Int) {
+pub proof fn digits_keep_order(m: Int, n: Int) {
   require 1 <= m < n
 
   claim digits(m).size <= digits(n).size
@@ -201,7 +203,7 @@ proof fn digits_keep_order(m: Int, n: Int) {
   }
 }
 
-proof fn prefix_keeps_order(prefix: [Bool], a: [Bool], b: [Bool]) {
+pub proof fn prefix_keeps_order(prefix: [Bool], a: [Bool], b: [Bool]) {
   require precedes(a, b)
 
   claim precedes(prefix + a, prefix + b)
@@ -209,7 +211,7 @@ proof fn prefix_keeps_order(prefix: [Bool], a: [Bool], b: [Bool]) {
   if prefix.size > 0 { prefix_keeps_order(prefix[1..], a, b) }
 }
 
-proof fn suffixes_keep_order(a: [Bool], b: [Bool], after_a: [Bool], after_b: [Bool]) {
+pub proof fn suffixes_keep_order(a: [Bool], b: [Bool], after_a: [Bool], after_b: [Bool]) {
   require precedes(a, b)
 
   claim precedes(a + after_a, b + after_b)

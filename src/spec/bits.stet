@@ -1,0 +1,181 @@
+// Words and bytes as strings of bits, with the highest first, for proofs. None of this is compiled.
+
+import ../format { digits, inverted, packed, precedes }
+
+pub spec fn word_bits(word: u64) -> [Bool] {
+  opaque
+
+  claim result.size == 64
+  claim every i in 0..64 { result[i] == has_bit(word, 63 - i) }
+
+  range_list(0, 64).map(i => has_bit(word, 63 - i))
+}
+
+pub spec fn low_bits(word: u64, count: Int) -> [Bool] {
+  require 0 <= count <= 64
+
+  word_bits(word)[64 - count..]
+}
+
+// Bit `at` of some bytes, or 0 if it's past their end.
+pub spec fn bit_at(bytes: [u8], at: Int) -> Bool {
+  0 <= at < 8 * bytes.size and has_bit(bytes[at / 8], 7 - at % 8)
+}
+
+pub spec fn unpacked(bytes: [u8]) -> [Bool] {
+  opaque
+
+  claim result.size == 8 * bytes.size
+  claim every i in 0..result.size { result[i] == bit_at(bytes, i) }
+
+  range_list(0, 8 * bytes.size).map(i => bit_at(bytes, i))
+}
+
+pub spec fn flipped(is_inverted: Bool, bits: [Bool]) -> [Bool] {
+  opaque
+
+  claim result.size == bits.size
+  claim every i in 0..bits.size { result[i] == (bits[i] != is_inverted) }
+
+  bits.map(bit => bit != is_inverted)
+}
+
+pub spec fn begins(bits: [Bool], prefix: [Bool]) -> Bool {
+  prefix.size <= bits.size and every i in 0..prefix.size { bits[i] == prefix[i] }
+}
+
+// Whether two strings are the same for as long as they both last.
+pub spec fn agree(a: [Bool], b: [Bool]) -> Bool {
+  every i in 0..min(a.size, b.size) { a[i] == b[i] }
+}
+
+pub proof fn flipping_a_join(is_inverted: Bool, a: [Bool], b: [Bool]) {
+  claim flipped(is_inverted, a + b) == flipped(is_inverted, a) + flipped(is_inverted, b)
+}
+
+pub proof fn agreeing_bits_have_no_order(a: [Bool], b: [Bool]) {
+  require agree(a, b)
+
+  claim not precedes(a, b)
+
+  if a.size > 0 and b.size > 0 { agreeing_bits_have_no_order(a[1..], b[1..]) }
+}
+
+// Each bit of the packed bytes is the one that was packed, or else a 0 of the padding.
+pub proof fn packing_keeps_bits(bits: [Bool]) {
+  claim packed(bits).size == (bits.size + 7) / 8
+  claim every i in 0..8 * packed(bits).size {
+    bit_at(packed(bits), i) == (i < bits.size and bits[i])
+  }
+
+  decreases bits.size
+
+  if bits.size > 0 {
+    rest = bits[min(8, bits.size)..]
+    packing_keeps_bits(rest)
+    prove packed(bits)[1..] == packed(rest)
+    first_byte_keeps_bits(bits)
+    prove every i in 0..8 * packed(bits).size {
+      bit_at(packed(bits), i) == (i < bits.size and bits[i])
+    } by {
+      if i >= 8 { prove bit_at(packed(bits), i) == bit_at(packed(rest), i - 8) }
+    }
+  }
+}
+
+proof fn first_byte_keeps_bits(bits: [Bool]) {
+  require bits.size > 0
+
+  claim every i in 0..8 {
+    has_bit(packed(bits)[0], 7 - i) == (i < bits.size and bits[i])
+  }
+
+  byte = packed(bits)[0]
+  byte_is_its_bits(byte)
+  prove every i in 0..8 { has_bit(byte, 7 - i) == (i < bits.size and bits[i]) } by { cases i }
+}
+
+proof fn byte_is_its_bits(byte: u8) {
+  claim byte
+    == 128 * Int(has_bit(byte, 7))
+      + 64 * Int(has_bit(byte, 6))
+      + 32 * Int(has_bit(byte, 5))
+      + 16 * Int(has_bit(byte, 4))
+      + 8 * Int(has_bit(byte, 3))
+      + 4 * Int(has_bit(byte, 2))
+      + 2 * Int(has_bit(byte, 1))
+      + Int(has_bit(byte, 0)) by bits
+}
+
+pub proof fn same_bits_are_same_bytes(bytes: [u8], prefix: [u8]) {
+  claim bytes.starts_with(prefix) == begins(unpacked(bytes), unpacked(prefix))
+
+  if begins(unpacked(bytes), unpacked(prefix)) {
+    prove every i in 0..prefix.size { bytes[i] == prefix[i] } by {
+      prove every k in 0..8 { has_bit(bytes[i], k) == has_bit(prefix[i], k) } by {
+        prove unpacked(bytes)[8 * i + 7 - k] == unpacked(prefix)[8 * i + 7 - k]
+      }
+
+      byte_is_its_bits(bytes[i])
+      byte_is_its_bits(prefix[i])
+    }
+
+    prove bytes[..prefix.size] == prefix
+  }
+}
+
+// Bytes start with a packed string exactly when they have its bits, and then zeros up to a whole
+// byte.
+pub proof fn padding_completes_bytes(bytes: [u8], bits: [Bool]) {
+  claim packed(bits).size == (bits.size + 7) / 8
+  claim bytes.starts_with(packed(bits))
+    == (begins(unpacked(bytes), bits)
+      and every i in bits.size..8 * ((bits.size + 7) / 8) { not bit_at(bytes, i) })
+
+  packing_keeps_bits(bits)
+  same_bits_are_same_bytes(bytes, packed(bits))
+}
+
+// Shifting a number left and filling the gap adds those bits to its digits.
+pub proof fn digits_after_shift(high: Int, low: u64, count: Int) {
+  require high >= 1, 0 <= count <= 64, low < 1 << count
+
+  claim digits(high * (1 << count) + low) == digits(high) + low_bits(low, count)
+  decreases count
+
+  if count > 0 {
+    n = high * (1 << count) + low
+    half = high * (1 << (count - 1))
+    prove 1 << count == 2 * (1 << (count - 1))
+    prove n == 2 * half + low and half >= 1
+    digits_after_shift(high, low >> 1, count - 1)
+    prove n / 2 == half + (low >> 1) and n % 2 == low % 2
+    prove every k in 0..63 { has_bit(low >> 1, k) == has_bit(low, k + 1) } by bits
+    prove has_bit(low, 0) == (low % 2 == 1) by bits
+    prove low_bits(low, count) == low_bits(low >> 1, count - 1) + [n % 2 == 1]
+  }
+}
+
+pub proof fn digits_of_word(word: u64) {
+  require word >= 1
+
+  claim digits(word) == low_bits(word, word.bit_width() - 1)
+
+  count = word.bit_width() - 1
+  low = word ^ (u64(1) <<% count)
+  prove low < (u64(1) <<% count) and word - low == (u64(1) <<% count) by bits
+  digits_after_shift(1, low, count)
+  prove every k in 0..64 {
+    if k < count { has_bit(low, k) == has_bit(word, k) }
+  } by bits
+
+  prove low_bits(low, count) == low_bits(word, count)
+}
+
+pub proof fn digits_of_limbs(high: Int, limb: u64) {
+  require high >= 1
+
+  claim digits(high * (1 << 64) + limb) == digits(high) + word_bits(limb)
+
+  digits_after_shift(high, limb, 64)
+}
