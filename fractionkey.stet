@@ -26,6 +26,7 @@ import ./src/fraction
 import ./src/interval
 import ./src/reader { Reader }
 import ./src/recurrence { Expansion }
+import ./src/spec/head as heads
 
 pub type Fraction = fraction.Fraction
 pub type ZeroDenominator = fraction.ZeroDenominator
@@ -70,8 +71,8 @@ pub fn append(edit out: List<u8>, value: Fraction) {
 // Returns the key of numerator / denominator, which needn't be in lowest terms.
 pub fn encode_ints(numerator: Int, denominator: Int) -> List<u8> fails ZeroDenominator {
   claim fails == (denominator == 0)
-  tested claim if denominator > 0 { succeeds and result == format.key(numerator, denominator) }
-  tested claim if denominator < 0 { succeeds and result == format.key(-numerator, -denominator) }
+  claim if denominator > 0 { succeeds and result == format.key(numerator, denominator) }
+  claim if denominator < 0 { succeeds and result == format.key(-numerator, -denominator) }
 
   var key = List<u8>()
   append_ints(edit key, numerator, denominator)
@@ -80,7 +81,16 @@ pub fn encode_ints(numerator: Int, denominator: Int) -> List<u8> fails ZeroDenom
 
 // Like `encode_ints`, but adds the key to the end of `out`, and only allocates if that has to grow.
 pub fn append_ints(edit out: List<u8>, numerator: Int, denominator: Int) fails ZeroDenominator {
+  claim fails == (denominator == 0)
+  claim if denominator == 0 { out == old out }
+  claim if denominator > 0 { out == old out + format.key(numerator, denominator) }
+  claim if denominator < 0 { out == old out + format.key(-numerator, -denominator) }
+
   if denominator == 0 { fail ZeroDenominator {} }
+  proof heads.every_value_has_a_head(
+    if denominator < 0 { -numerator } else { numerator },
+    denominator.abs(),
+  )
   is_negative = numerator != 0 and (numerator < 0) != (denominator < 0)
   euclid.write_word_key(edit out, is_negative, magnitude(numerator), magnitude(denominator))
 }

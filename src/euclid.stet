@@ -2,8 +2,15 @@
 
 import big { Nat, NatDivision }
 import ./batch { Batch }
+import ./spec/head { Head }
+import ./spec/terms as series { ratio, terms_of }
 import ./tail { Tail }
 import ./writer { Writer }
+
+// The key of a value with this sign and magnitude.
+pub spec fn key_of(is_negative: Bool, numerator: Int, denominator: Int) -> [u8] {
+  Head { is_negative, terms: terms_of(ratio(numerator + denominator, denominator)) }.key()
+}
 
 pub fn write_key(edit out: List<u8>, is_negative: Bool, numerator: Nat, denominator: Nat) {
   require denominator.limbs.size > 0
@@ -12,9 +19,11 @@ pub fn write_key(edit out: List<u8>, is_negative: Bool, numerator: Nat, denomina
     return write_word_key(edit out, is_negative, word, denominator.limbs[0])
   }
 
-  var writer = Writer(is_negative)
+  var writer = Writer(is_negative, proof_only(out))
   var rest = Tail(numerator.add(denominator), copy denominator)
   while rest.above.size > 1 {
+    invariant writer.is_writing(out)
+
     batch = write_certain_terms(edit writer, edit out, rest)
     if batch != Batch {} {
       rest.remove_batch(batch)
@@ -35,6 +44,9 @@ pub fn write_key(edit out: List<u8>, is_negative: Bool, numerator: Nat, denomina
 // are. This is Lehmer's method, in two rounds that each work on single words.
 inline fn write_certain_terms(edit writer: Writer, edit out: List<u8>, rest: Tail) -> Batch {
   require rest.above.size > 1
+  proved require writer.is_writing(out)
+
+  claim writer.is_writing(out)
 
   top = rest.above.size - 1
   shift = rest.above[top].leading_zeros()
@@ -68,8 +80,13 @@ fn write_round(
   dividend: u64,
   divisor: u64,
 ) -> Batch {
+  proved require writer.is_writing(out)
+
+  claim writer.is_writing(out)
+
   var batch = earlier, larger = dividend, smaller = divisor
   while smaller != 0 {
+    invariant writer.is_writing(out)
     decreases smaller
 
     term = larger / smaller
@@ -94,15 +111,31 @@ inline fn shifted_limb(limbs: [u64], at: Size, shift: Int) -> u64 {
 pub fn write_word_key(edit out: List<u8>, is_negative: Bool, numerator: u64, denominator: u64) {
   require denominator > 0, numerator < u64.max_value()
 
-  var writer = Writer(is_negative)
+  claim out == old out + key_of(is_negative, numerator, denominator)
+
+  var writer = Writer(is_negative, proof_only(out))
   writer.word_term(edit out, numerator / denominator + 1)
+  proof big.division_is_unique(
+    numerator + denominator,
+    denominator,
+    numerator / denominator + 1,
+    numerator % denominator,
+  )
   finish_in_words(edit writer, edit out, denominator, numerator % denominator)
 }
 
 // Writes the terms of dividend / divisor, of which there are none if the divisor is 0, and the end.
 inline fn finish_in_words(edit writer: Writer, edit out: List<u8>, dividend: u64, divisor: u64) {
+  proved require writer.is_writing(out), divisor <= dividend
+
+  spec whole = (old writer).head.with_terms(terms_of(ratio(dividend, divisor)))
+
+  claim out == (old writer).before + whole.key()
+
   var larger = dividend, smaller = divisor
   while smaller != 0 {
+    invariant writer.is_writing(out) and writer.before == (old writer).before and smaller <= larger
+    invariant writer.head.with_terms(terms_of(ratio(larger, smaller))) == whole
     decreases smaller
 
     term = larger / smaller

@@ -1,6 +1,6 @@
 // Words and bytes as strings of bits, with the highest first, for proofs. None of this is compiled.
 
-import ../format { digits, inverted, packed, precedes }
+import ../format { digits, inverted, packed, precedes, unary }
 
 pub spec fn word_bits(word: u64) -> [Bool] {
   opaque
@@ -178,4 +178,87 @@ pub proof fn digits_of_limbs(high: Int, limb: u64) {
   claim digits(high * (1 << 64) + limb) == digits(high) + word_bits(limb)
 
   digits_after_shift(high, limb, 64)
+}
+
+pub proof fn dropping_the_leading_one(word: u64) {
+  require word >= 1
+
+  spec count = word.bit_width() - 1
+  spec rest = word ^ (u64(1) <<% count)
+
+  claim digits(word) == low_bits(rest, count)
+  claim rest < 1 << count and rest == word - (1 << count)
+
+  digits_of_word(word)
+  prove rest < (u64(1) <<% count) and word - rest == (u64(1) <<% count) by bits
+  prove every k in 0..64 {
+    if k < count { has_bit(rest, k) == has_bit(word, k) }
+  } by bits
+}
+
+pub proof fn shifting_joins_bits(high: u64, high_size: Int, low: u64, low_size: Int) {
+  require high_size >= 1, low_size >= 0, high_size + low_size <= 64, low < 1 << low_size
+
+  spec joined = (high <<% low_size) | low
+
+  claim low_bits(joined, high_size + low_size)
+    == low_bits(high, high_size) + low_bits(low, low_size)
+  claim if high < 1 << high_size {
+    joined < 1 << (high_size + low_size)
+      and high << low_size <= joined
+      and high << low_size == high <<% low_size
+  }
+
+  prove every k in 0..64 {
+    has_bit(joined, k) == if k < low_size { has_bit(low, k) } else { has_bit(high, k - low_size) }
+  } by bits
+}
+
+pub proof fn unary_has_ones(count: Int) {
+  require count >= 0
+
+  claim unary(count).size == count + 1
+  claim every i in 0..count + 1 { unary(count)[i] == (i < count) }
+
+  if count > 0 { unary_has_ones(count - 1) }
+}
+
+// Packing leaves the whole bytes in front alone.
+pub proof fn packing_after_bytes(before: [u8], bits: [Bool]) {
+  claim packed(unpacked(before) + bits) == before + packed(bits)
+
+  unpacking_a_join(before, packed(bits))
+  packing_keeps_bits(bits)
+  padding_completes_bytes(before + packed(bits), unpacked(before) + bits)
+  prove begins(unpacked(before + packed(bits)), unpacked(before) + bits)
+  prove (before + packed(bits)).starts_with(packed(unpacked(before) + bits))
+}
+
+pub proof fn unpacking_a_join(a: [u8], b: [u8]) {
+  claim unpacked(a + b) == unpacked(a) + unpacked(b)
+
+  prove every i in 0..8 * (a.size + b.size) {
+    bit_at(a + b, i) == if i < 8 * a.size { bit_at(a, i) } else { bit_at(b, i - 8 * a.size) }
+  }
+}
+
+// A word that's stored with its highest byte first has its bits in order.
+pub proof fn stored_word_keeps_bits(bytes: [u8], word: u64) {
+  require bytes.size == 8, every k in 0..8 { bytes[k] == byte_of(word, 7 - k) }
+
+  claim unpacked(bytes) == word_bits(word)
+
+  prove every i in 0..64 {
+    has_bit(byte_of(word, 7 - i / 8), 7 - i % 8) == has_bit(word, 63 - i)
+  } by bits
+}
+
+pub proof fn loaded_word_keeps_bits(bytes: [u8], at: Int) {
+  require 0 <= at, at + 8 <= bytes.size
+
+  claim unpacked(bytes[at..at + 8]) == word_bits(bytes.load_be64(at))
+
+  word = bytes.load_be64(at)
+  prove every k in 0..8 { bytes[at + k] == byte_of(word, 7 - k) } by { cases k }
+  stored_word_keeps_bits(bytes[at..at + 8], word)
 }

@@ -13,6 +13,10 @@ pub spec fn Head.with_term(self, term: Int) -> Head {
   Head { is_negative: @is_negative, terms: @terms + [term] }
 }
 
+pub spec fn Head.with_terms(self, more: [Int]) -> Head {
+  Head { is_negative: @is_negative, terms: @terms + more }
+}
+
 pub spec fn Head.first(self, count: Int) -> Head {
   require 0 <= count <= @terms.size
 
@@ -61,7 +65,7 @@ pub proof fn bits_with_term(head: Head, term: Int) {
 }
 
 proof fn format_continues(head: Head, r: Ratio) {
-  claim Head { is_negative: head.is_negative, terms: head.terms + terms_of(r) }.ended()
+  claim head.with_terms(terms_of(r)).ended()
     == head.bits() + flipped(head.is_inverted(), term_bits(r.above, r.below))
   decreases r.below
 
