@@ -25,7 +25,7 @@ pub fn write_key(edit out: List<u8>, is_negative: Bool, numerator: Nat, denomina
     invariant writer.is_writing(out)
 
     batch = write_certain_terms(edit writer, edit out, rest)
-    if batch != Batch {} {
+    if not batch.is_empty() {
       rest.remove_batch(batch)
       continue
     }
@@ -52,7 +52,7 @@ inline fn write_certain_terms(edit writer: Writer, edit out: List<u8>, rest: Tai
   shift = rest.above[top].leading_zeros()
   var above = [shifted_limb(rest.above, top - 1, shift), shifted_limb(rest.above, top, shift)]
   var below = [shifted_limb(rest.below, top - 1, shift), shifted_limb(rest.below, top, shift)]
-  first = write_round(edit writer, edit out, Batch {}, above[1], below[1])
+  first = write_round(edit writer, edit out, Batch.empty(), above[1], below[1])
 
   // This multiplies the error from the ignored bits by less than 2^31. The second round then drops
   // at least 33 bits, so each of its words is less than 2 below the true value, or 1 above it.

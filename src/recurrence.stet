@@ -21,14 +21,14 @@ pub type Expansion {
 }
 
 pub inline fn Expansion.read(edit reader: Reader) -> Expansion fails BadKey {
-  var steps = List<Step>(), last = Batch {}, is_complete = false
+  var steps = List<Step>(), last = Batch.empty(), is_complete = false
   loop {
     decreases reader.bits_left()
 
     match reader.next() {
       :word(term) => last = last.extended(term) else start_batch(edit steps, last, term)
       :long(digits) => {
-        steps.push(:batch(replace(edit last, Batch {})))
+        steps.push(:batch(replace(edit last, Batch.empty())))
         steps.push(:single(reader.load(digits)))
       }
       :end => {
@@ -45,9 +45,9 @@ pub inline fn Expansion.read(edit reader: Reader) -> Expansion fails BadKey {
 // Stores a batch that has no room for `term`, and returns the next one.
 fn start_batch(edit steps: List<Step>, full: Batch, term: u64) -> Batch {
   steps.push(:batch(full))
-  if Batch {}.extended(term) is some(batch) { return batch }
+  if Batch.empty().extended(term) is some(batch) { return batch }
   steps.push(:single(Nat.from_u64(term)))
-  Batch {}
+  Batch.empty()
 }
 
 // Returns the value of the key that has just these terms, in lowest terms.

@@ -41,6 +41,15 @@ pub spec fn prepended(terms: [Int], r: Ratio) -> Ratio {
   prepended(terms[..terms.size - 1], ratio(terms[terms.size - 1] * r.above + r.below, r.above))
 }
 
+// Undoes `prepended`. If `r` doesn't start with these terms, a part of the result may be negative.
+pub spec fn removed(terms: [Int], r: Ratio) -> Ratio {
+  decreases terms.size
+
+  if terms.size == 0 { return r }
+  rest = removed(terms[..terms.size - 1], r)
+  ratio(rest.below, rest.above - terms[terms.size - 1] * rest.below)
+}
+
 // The value of these terms alone, in lowest terms.
 pub spec fn convergent(terms: [Int]) -> Ratio { prepended(terms, ratio(1, 0)) }
 
@@ -107,6 +116,47 @@ pub proof fn prepending_alternates_order(terms: [Int], r: Ratio, s: Ratio) {
       ratio(term * r.above + r.below, r.above),
       ratio(term * s.above + s.below, s.above),
     )
+  }
+}
+
+pub proof fn determinant_alternates(terms: [Int]) {
+  claim difference(convergent(terms), previous(terms)) == if terms.size % 2 == 0 { 1 } else { -1 }
+
+  prepending_alternates_order(terms, ratio(1, 0), ratio(0, 1))
+}
+
+pub proof fn removing_undoes_prepending(terms: [Int], r: Ratio) {
+  claim prepended(terms, removed(terms, r)) == r
+  decreases terms.size
+
+  if terms.size > 0 { removing_undoes_prepending(terms[..terms.size - 1], r) }
+}
+
+pub proof fn removing_twice(first: [Int], second: [Int], r: Ratio) {
+  claim removed(first + second, r) == removed(second, removed(first, r))
+  decreases second.size
+
+  if second.size > 0 {
+    front = second[..second.size - 1]
+    prove (first + second)[..first.size + front.size] == first + front
+    removing_twice(first, front, r)
+  }
+}
+
+pub proof fn removing_is_linear(terms: [Int], r: Ratio) {
+  spec above = previous(terms).below * r.above - previous(terms).above * r.below
+  spec below = convergent(terms).above * r.below - convergent(terms).below * r.above
+
+  claim removed(terms, r)
+    == if terms.size % 2 == 0 { ratio(above, below) } else { ratio(-above, -below) }
+
+  decreases terms.size
+
+  if terms.size > 0 {
+    front = terms[..terms.size - 1]
+    removing_is_linear(front, r)
+    next_convergent(front, terms[terms.size - 1])
+    prove terms == front + [terms[terms.size - 1]]
   }
 }
 
