@@ -54,9 +54,14 @@ OutOfOrder is Shown {
   }
 }
 
+// A value's key, as src/format.stet defines it.
+spec fn key_of(value: Fraction) -> [u8] {
+  format.key(value.numerator.value(), value.denominator.value())
+}
+
 // Returns a value's key. Equal values have the same key, whether or not they're in lowest terms.
 pub fn encode(value: Fraction) -> List<u8> {
-  tested claim result == format.key(value.numerator.value(), value.denominator.value())
+  claim result == key_of(value)
 
   var key = List<u8>()
   append(edit key, value)
@@ -65,6 +70,13 @@ pub fn encode(value: Fraction) -> List<u8> {
 
 // Like `encode`, but adds the key to the end of `out`.
 pub fn append(edit out: List<u8>, value: Fraction) {
+  claim out == old out + key_of(value)
+
+  proof {
+    fraction.parts_have_signs(value)
+    heads.every_value_has_a_head(value.numerator.value(), value.denominator.value())
+  }
+
   euclid.write_key(edit out, value.numerator.negative, value.numerator.magnitude, value.denominator)
 }
 

@@ -1,4 +1,5 @@
 import big { Integer, Nat }
+import ./tail
 
 pub data ZeroDenominator {}
 
@@ -39,4 +40,12 @@ pub fn Fraction.compare(self, other: Fraction) -> Int {
 
   left = @numerator.mul(other.denominator.to_integer())
   left.compare(other.numerator.mul(@denominator.to_integer()))
+}
+
+pub proof fn parts_have_signs(value: Fraction) {
+  claim value.denominator.value() > 0
+  claim value.numerator.negative == (value.numerator.value() < 0)
+
+  tail.size_bounds_value(value.denominator.limbs)
+  tail.size_bounds_value(value.numerator.magnitude.limbs)
 }
