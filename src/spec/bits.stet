@@ -1,5 +1,6 @@
 // Words and bytes as strings of bits, with the highest first, for proofs. None of this is compiled.
 
+import big
 import ../format { digits, inverted, packed, precedes, unary }
 
 pub spec fn word_bits(word: u64) -> [Bool] {
@@ -261,4 +262,74 @@ pub proof fn loaded_word_keeps_bits(bytes: [u8], at: Int) {
   word = bytes.load_be64(at)
   prove every k in 0..8 { bytes[at + k] == byte_of(word, 7 - k) } by { cases k }
   stored_word_keeps_bits(bytes[at..at + 8], word)
+}
+
+// How many bits two strings have in common at their start.
+pub spec fn common_size(a: [Bool], b: [Bool]) -> Int {
+  opaque
+
+  claim 0 <= result <= min(a.size, b.size)
+  claim every i in 0..result { a[i] == b[i] }
+  claim if result < min(a.size, b.size) { a[result] != b[result] }
+  claim precedes(a, b) == (result < min(a.size, b.size) and b[result])
+
+  if a.size == 0 or b.size == 0 or a[0] != b[0] { 0 } else { 1 + common_size(a[1..], b[1..]) }
+}
+
+pub proof fn first_difference_decides(a: [Bool], b: [Bool], at: Int) {
+  require 0 <= at < min(a.size, b.size), not a[at], b[at], every i in 0..at { a[i] == b[i] }
+
+  claim precedes(a, b)
+
+  prove common_size(a, b) == at
+}
+
+pub proof fn longer_strings_keep_order(a: [Bool], b: [Bool], longer_a: [Bool], longer_b: [Bool]) {
+  require precedes(a, b), begins(longer_a, a), begins(longer_b, b)
+
+  claim precedes(longer_a, longer_b)
+
+  first_difference_decides(longer_a, longer_b, common_size(a, b))
+}
+
+// The number that has a leading 1, and then these digits.
+pub spec fn number(bits: [Bool]) -> Int {
+  opaque
+
+  claim result >= 1 and digits(result) == bits
+
+  if bits.size == 0 { 1 } else { 2 * number(bits[..bits.size - 1]) + Int(bits[bits.size - 1]) }
+}
+
+pub proof fn digits_give_the_number(n: Int) {
+  require n >= 1
+
+  claim number(digits(n)) == n
+
+  unfold number(digits(n))
+  if n > 1 {
+    digits_give_the_number(n / 2)
+    prove digits(n)[..digits(n).size - 1] == digits(n / 2)
+  }
+}
+
+// A number's first digits say where it is, to within a power of two.
+pub proof fn leading_digits_bound_a_number(leading: Int, n: Int) {
+  require leading >= 1, n >= 1, begins(digits(n), digits(leading))
+
+  spec step = big.power(2, digits(n).size - digits(leading).size)
+
+  claim leading * step <= n < (leading + 1) * step
+
+  decreases n
+
+  if digits(n).size == digits(leading).size {
+    prove digits(n) == digits(leading)
+    digits_give_the_number(n)
+    digits_give_the_number(leading)
+  } else {
+    prove digits(n) == digits(n / 2) + [n % 2 == 1]
+    leading_digits_bound_a_number(leading, n / 2)
+    prove step == 2 * big.power(2, digits(n / 2).size - digits(leading).size)
+  }
 }
