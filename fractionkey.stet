@@ -142,6 +142,7 @@ pub fn key_size(bytes: [u8]) -> Size fails BadKey {
 
   var terms = Reader.open(bytes) else fail BadKey.truncated
   loop {
+    invariant terms.is_at_term()
     decreases terms.bits_left()
 
     match terms.next() {

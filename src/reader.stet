@@ -3,7 +3,13 @@
 must not panic
 
 import big { Nat }
+import ./format
 import ./header
+import ./spec/bits as strings { begins, bit_at, flipped, number, unpacked, word_bits }
+import ./spec/head as heads { Head }
+import ./spec/reading { bits_after, fits_no_key, has_head, is_cut }
+
+part proofs/reader
 
 pub type BadKey =
   | truncated
@@ -31,6 +37,18 @@ pub type Item = word(u64) | long(Digits) | end | cut
 
 // Where a term's digits are, after its leading 1. A caller that only checks a key never loads them.
 pub type Digits { start: BitCount, count: BitCount, inversion: u64 }
+  claim @inversion == 0 or @inversion == u64.max_value()
+
+pub spec fn Digits.bits(self, bytes: [u8]) -> [Bool] {
+  opaque
+
+  claim result.size == @count
+  claim every i in 0..@count {
+    result[i] == (bit_at(bytes, @start + i) != (@inversion != 0))
+  }
+
+  range_list(0, @count).map(i => bit_at(bytes, @start + i) != (@inversion != 0))
+}
 
 // What's known of a term whose code was cut short. It has the bits of `leading`, and then some that
 // are missing.
@@ -57,31 +75,48 @@ const max_width_digits = 56
 
 // About 98% of terms are below 64, and their codes can be looked up by the next 12 bits.
 const lookup_bits = 12
-const short_terms: List<ShortTerm> = short_term_table()
+const short_terms: ShortTerms = ShortTerms.new()
 
 data ShortTerm { term: u8, size: u8 }
 
-fn short_term_table() -> List<ShortTerm> {
-  // Other codes get a size that no window can supply.
-  var entries = List.filled(1 << lookup_bits, ShortTerm { term: 0, size: 255 })
+// Whether an entry is unused, or has the term whose code starts the bits of its index.
+spec fn ShortTerm.is_right_at(self, index: Size) -> Bool {
+  @size >= 64
+    or (@term >= 1
+      and 1 <= @size <= lookup_bits
+      and format.code(@term) == strings.low_bits(u64(index) >> (lookup_bits - @size), @size))
+}
+
+type ShortTerms { entries: List<ShortTerm> } where entries.size == 1 << lookup_bits
+  claim every index in 0..@entries.size { @entries[index].is_right_at(index) }
+
+fn ShortTerms.new() -> ShortTerms {
+  ShortTerms { entries: List.filled_by(1 << lookup_bits, index => short_term_at(index)) }
+}
+
+fn short_term_at(index: Size) -> ShortTerm {
+  claim result.is_right_at(index)
+
   for digits in 0..6 {
     code = header.of_word(digits + 1)
     size = code.size + digits
-    spare = lookup_bits - size
-    for rest in 0..1 << digits {
-      first = ((Int(code.bits) << digits) + rest) << spare
-      entry = ShortTerm { term: u8((1 << digits) + rest), size: u8(size) }
-      entries[first..first + (1 << spare)].fill(entry)
+    if size > lookup_bits { break }
+    bits = u64(index) >> (lookup_bits - size)
+    if bits >> digits == code.bits {
+      term = after_one((bits <<% (63 - digits)) <<% 1, digits)
+      proof code_splits(bits, code.size, digits)
+      return ShortTerm { term: u8(term), size: u8(size) }
     }
   }
 
-  entries
+  // Other codes get a size that no window can supply.
+  ShortTerm { term: 0, size: 255 }
 }
 
 type BitCount = Int where 0 <= it <= 1 << 59
 
 pub type Reader {
-  bytes: [u8],
+  pub readonly bytes: [u8],
   pub readonly is_negative: Bool,
 
   // How many bits have been read.
@@ -94,14 +129,57 @@ pub type Reader {
   // All ones if the next term is inverted, and otherwise 0.
   inversion: u64,
   is_last_term_one: Bool = false,
+
+  // The sign and the terms that have been read.
+  pub readonly head: ProofOnly<Head>,
 } where window_size < 64, at + window_size <= 8 * bytes.size
+  claim every i in 0..@window_size { word_bits(@window)[i] == bit_at(@bytes, @at + i) }
+  claim @inversion == if @head.is_inverted() { u64.max_value() } else { 0 }
+  claim @is_negative == @head.is_negative
+  claim @is_last_term_one == (@head.terms.last() == 1)
+
+// Whether the reader is just after the last term that it read, and so hasn't passed the key's end.
+pub spec fn Reader.is_at_term(self) -> Bool { has_head(@bytes, @head) and @at == @head.bits().size }
+
+pub spec fn Reader.is_at_cut(self) -> Bool { @is_at_term() and is_cut(bits_after(@bytes, @head)) }
+
+// Whether the bytes start with a key, and the reader has read just that.
+pub spec fn Reader.is_at_end(self) -> Bool {
+  @head.is_whole() and @bytes.starts_with(@head.key()) and @bytes_read() == @head.key().size
+}
+
+// Whether reading `item` has taken a reader from `earlier` to here.
+spec fn Reader.has_read(self, item: Item, earlier: Head) -> Bool {
+  match item {
+    :word(term) => term >= 1 and @is_at_term() and @head == earlier.with_term(term)
+    :long(digits) => {
+      term = number(digits.bits(@bytes))
+      term > u64.max_value() and @is_at_term() and @head == earlier.with_term(term)
+    }
+    :end => @is_at_end() and @head == earlier
+    :cut => @is_at_cut() and @head == earlier
+  }
+}
 
 // Reads the sign, or returns none if there are no bytes.
 pub inline fn Reader.open(bytes: [u8]) -> Reader? {
+  claim (result is none) == (bytes.size == 0)
+  claim if result is some(reader) {
+    reader.bytes == bytes and reader.is_at_term() and reader.head.terms == []
+  }
+
   is_negative = try bytes.first() < 0x80
   inversion = if is_negative { u64.max_value() } else { u64(0) }
-  var reader = Reader { bytes, is_negative, at: 0, inversion }
+  var reader = Reader {
+    bytes,
+    is_negative,
+    at: 0,
+    inversion,
+    head: proof_only(Head { is_negative, terms: [] }),
+  }
+
   reader.move_to(1)
+  proof first_bit_is_the_sign(bytes, reader.head)
   reader
 }
 
@@ -111,34 +189,58 @@ pub fn Reader.bytes_read(self) -> Size { (@at + 7) / 8 }
 pub fn Reader.bits_left(self) -> BitCount { 8 * @bytes.size - @at }
 
 pub inline fn Reader.next(edit self) -> Item fails BadKey {
+  proved require @is_at_term()
+
+  claim @bytes == old @bytes
+  claim if succeeds { @has_read(result, old @head) } else { fits_no_key(@bytes) }
   claim if succeeds and result is :word(_) | :long(_) { @bits_left() < (old self).bits_left() }
 
-  short = short_terms[Int((@window ^ @inversion) >> (64 - lookup_bits))]
+  short = short_terms.entries[Int((@window ^ @inversion) >> (64 - lookup_bits))]
   if short.size > @window_size { return @next_from_bytes() }
+  proof short_term_is_next(short_terms, self, short)
   @window = @window <<% short.size
   @window_size -= short.size
   @at += short.size
-  @passed_term(short.term == 1)
+  @passed_term(short.term == 1, proof_only(@head.with_term(short.term)))
   :word(short.term)
 }
 
 // Returns the number that has a leading 1 and then these digits.
 pub fn Reader.load(self, digits: Digits) -> Nat {
+  claim result.value() == number(digits.bits(@bytes))
+
+  spec bits = digits.bits(@bytes)
   var limbs = List<u64>()
   limbs.reserve(digits.count / 64 + 1)
-  for i in 1..=digits.count / 64 {
-    limbs.push(bits_at(@bytes, digits.start + digits.count - 64 * i) ^ digits.inversion)
+  for i in 0..digits.count / 64 {
+    invariant limbs.size == i and are_last_bits(limbs, bits)
+
+    offset = digits.count - 64 * (i + 1)
+    word = bits_at(@bytes, digits.start + offset)
+    proof inverting_a_word(word, digits.inversion)
+    prove word_bits(word ^ digits.inversion) == bits[offset..offset + 64]
+    limbs.push(word ^ digits.inversion)
   }
 
-  limbs.push(after_one(bits_at(@bytes, digits.start) ^ digits.inversion, digits.count % 64))
+  first = bits_at(@bytes, digits.start)
+  top = after_one(first ^ digits.inversion, digits.count % 64)
+  proof {
+    inverting_a_word(first, digits.inversion)
+    prove format.digits(top) == bits[..digits.count % 64]
+    limbs_have_the_digits(limbs, top, bits)
+  }
+
+  limbs.push(top)
   Nat { limbs }
 }
 
 // Describes the incomplete term, after `next` has returned `cut`.
 pub fn Reader.cut_term(self) -> CutTerm {
+  proved require @is_at_term()
+
   // Headers sort by width, so filling the missing bits with zeros and with ones gives the extremes.
-  narrowest = read_header(offset => @peek(@at + offset) & ~@missing_mask(@at + offset))
-  widest = read_header(offset => @peek(@at + offset) | @missing_mask(@at + offset))
+  narrowest = @read_header(filler: 0)
+  widest = @read_header(filler: u64.max_value())
 
   var present = Digits { start: 0, count: 0, inversion: @inversion }
   var fewest_digits = 1 << max_width_digits
@@ -161,7 +263,12 @@ pub fn Reader.cut_term(self) -> CutTerm {
 
 // Says why a key can't end after the terms that have been read, or returns none if it can.
 fn Reader.end_refusal(self) -> BadKey? {
+  proved require @is_at_term()
+
+  claim (result is none) == @head.is_whole()
+
   // The sign takes one bit, and so does the term 1.
+  proof position_counts_terms(@head)
   if @at == 1 { return :no_terms }
   if not @is_last_term_one { return none }
   if @at > 2 { return :last_term_is_one }
@@ -169,23 +276,39 @@ fn Reader.end_refusal(self) -> BadKey? {
 }
 
 inline fn Reader.next_from_bytes(edit self) -> Item fails BadKey {
+  proved require @is_at_term()
+
+  claim @bytes == old @bytes
+  claim if succeeds { @has_read(result, old @head) } else { fits_no_key(@bytes) }
+  claim if succeeds and result is :word(_) | :long(_) { @bits_left() < (old self).bits_left() }
+
+  // This filler costs nothing, and no header that's accepted reaches it.
+  found = @read_header(filler: @inversion)
   left = @bits_left()
-  match read_header(offset => @peek(@at + offset)) {
+  proof header_settles_the_item(found, bits_after(@bytes, @head), @inversion != 0)
+  match found {
     :term(size, count) if size + count <= left => {
-      start = @at + size
+      digits = Digits { start: @at + size, count, inversion: @inversion }
+      spec term = number(digits.bits(@bytes))
+      proof term_is_next(self, size, digits)
       item: Item = if count < 64 {
-        :word(after_one(@peek(start), count))
+        word = after_one(@peek(size, filler: @inversion), count)
+        prove format.digits(word) == digits.bits(@bytes)
+        proof strings.digits_give_the_number(word)
+        :word(word)
       } else {
-        :long(Digits { start, count, inversion: @inversion })
+        :long(digits)
       }
 
-      @move_to(start + count)
-      @passed_term(count == 0)
+      @move_to(digits.start + count)
+      @passed_term(count == 0, proof_only(@head.with_term(term)))
       item
     }
     :end if header.end_mark.size <= left => {
+      proof reading.end_completes_the_key(@bytes, @head)
       if @end_refusal() is some(reason) { fail reason }
       @move_to(@at + header.end_mark.size)
+      proof padding_is_leading_zeros(self)
       if @window.leading_zeros() < 8 * @bytes_read() - @at { fail :bad_padding }
       :end
     }
@@ -193,20 +316,39 @@ inline fn Reader.next_from_bytes(edit self) -> Item fails BadKey {
   }
 }
 
-// `peek` returns the 64 bits at an offset from the header's start.
-inline fn read_header(peek: fn(u8) -> u64) -> Header {
-  ones = (~peek(0)).leading_zeros()
+// Reads the next header, with `filler` in place of any bits that are past the end.
+inline fn Reader.read_header(self, filler: u64) -> Header {
+  proved require @is_at_term(), filler == 0 or filler == u64.max_value()
+
+  spec bits = filled(bits_after(@bytes, @head), filler != 0)
+
+  claim result.starts(bits)
+
+  first = @peek(0, filler)
+  ones = (~first).leading_zeros()
+  proof {
+    leading_ones_are_unary(first)
+    strings.unary_has_ones(ones)
+  }
+
   if ones < header.max_unary_width { return :term(u8(ones + 1), ones) }
   if ones >= header.end_mark.size { return :end }
 
-  run = u8((~peek(u8(header.escape.size))).leading_zeros())
+  second = @peek(u8(header.escape.size), filler)
+  run = u8((~second).leading_zeros())
+  proof leading_ones_are_unary(second)
   if run > max_width_digits { return :enormous }
   after_run = u8(header.escape.size) + run + 1
-  excess = after_one(peek(after_run), run)
+  excess = after_one(@peek(after_run, filler), run)
+  proof wide_header_is_read(bits, run, excess)
   :term(after_run + run, Int(excess) + header.max_unary_width - 1)
 }
 
-inline fn Reader.passed_term(edit self, is_one: Bool) {
+inline fn Reader.passed_term(edit self, is_one: Bool, head: ProofOnly<Head>) {
+  proved require head.is_negative == @is_negative and head.terms.size == @head.terms.size + 1
+  proved require is_one == (head.terms.last() == 1)
+
+  @head = head
   @inversion = ~@inversion
   @is_last_term_one = is_one
 }
@@ -220,18 +362,27 @@ inline fn Reader.move_to(edit self, at: BitCount) {
   @window_size = u8(min(63, 8 * @bytes.size - at))
 }
 
-// Returns 64 bits of the current term, with any inversion undone.
-inline fn Reader.peek(self, at: Int) -> u64 {
-  require at >= 0
+// Returns 64 bits of the current term, with any inversion undone, and with `filler` in place of any
+// that are past the end.
+inline fn Reader.peek(self, offset: u8, filler: u64) -> u64 {
+  proved require @is_at_term(), filler == 0 or filler == u64.max_value()
 
-  bits_at(@bytes, at) ^ @inversion
+  claim word_bits(result) == filled(bits_after(@bytes, @head), filler != 0)[offset..offset + 64]
+
+  stored = bits_at(@bytes, @at + offset)
+  missing = @missing_mask(@at + offset)
+  proof filling_a_word(stored, missing, @inversion, filler)
+  stored ^ @inversion ^ (missing & (filler ^ @inversion))
 }
 
 // Returns a 1 for each of the 64 bits from `at` that's past the end.
-fn Reader.missing_mask(self, at: Int) -> u64 {
+inline fn Reader.missing_mask(self, at: Int) -> u64 {
   require at >= 0
 
+  claim every i in 0..64 { word_bits(result)[i] == (at + i >= 8 * @bytes.size) }
+
   present = 8 * @bytes.size - at
+  proof mask_has_low_bits(present.clamp(0, 64))
   if present >= 64 { 0 } else { u64.max_value() >> max(present, 0) }
 }
 
@@ -239,12 +390,18 @@ fn Reader.missing_mask(self, at: Int) -> u64 {
 inline fn bits_at(bytes: [u8], at: Int) -> u64 {
   require at >= 0
 
+  claim every i in 0..64 { word_bits(result)[i] == bit_at(bytes, at + i) }
+
   first = at / 8
+  proof mask_has_low_bits(64)
   if first >= bytes.size { return 0 }
   if bytes.size - first <= 8 {
-    return bytes[first..].load_le64_padded().swap_bytes() <<% (at % 8)
+    word = bytes[first..].load_le64_padded()
+    proof last_bytes_are_loaded(bytes, at, word)
+    return word.swap_bytes() <<% (at % 8)
   }
 
+  proof nine_bytes_are_loaded(bytes, at)
   (bytes.load_be64(first) <<% (at % 8)) | (u64(bytes[first + 8]) >> (8 - at % 8))
 }
 
@@ -252,5 +409,8 @@ inline fn bits_at(bytes: [u8], at: Int) -> u64 {
 fn after_one(bits: u64, count: Int) -> u64 {
   require 0 <= count < 64
 
+  claim result >= 1 and format.digits(result) == word_bits(bits)[..count]
+
+  proof leading_one_is_added(bits, count)
   ((bits >> 1) | (u64(1) << 63)) >> (63 - count)
 }
