@@ -21,12 +21,15 @@
 pub module
 
 import ./src/euclid
-import ./src/format
+import ./src/format { is_key }
 import ./src/fraction
 import ./src/interval
 import ./src/reader { Reader }
 import ./src/recurrence { Expansion }
 import ./src/spec/head as heads
+import ./src/spec/values
+
+pub type Value = format.Value
 
 pub type Fraction = fraction.Fraction
 pub type ZeroDenominator = fraction.ZeroDenominator
@@ -54,14 +57,9 @@ OutOfOrder is Shown {
   }
 }
 
-// A value's key, as src/format.stet defines it.
-spec fn key_of(value: Fraction) -> [u8] {
-  format.key(value.numerator.value(), value.denominator.value())
-}
-
 // Returns a value's key. Equal values have the same key, whether or not they're in lowest terms.
 pub fn encode(value: Fraction) -> List<u8> {
-  claim result == key_of(value)
+  claim result == value.value().key()
 
   var key = List<u8>()
   append(edit key, value)
@@ -70,7 +68,7 @@ pub fn encode(value: Fraction) -> List<u8> {
 
 // Like `encode`, but adds the key to the end of `out`.
 pub fn append(edit out: List<u8>, value: Fraction) {
-  claim out == old out + key_of(value)
+  claim out == old out + value.value().key()
 
   proof {
     fraction.parts_have_signs(value)
@@ -109,9 +107,19 @@ pub fn append_ints(edit out: List<u8>, numerator: Int, denominator: Int) fails Z
 
 // Returns a key's value in lowest terms. It accepts only what `encode` writes.
 pub fn decode(key: [u8]) -> Fraction fails BadKey {
+  claim succeeds == is_key(key)
+  claim if succeeds { result.value().key() == key }
+  claim every value: Value {
+    if value.key() == key {
+      succeeds and value.reduces_to(result.numerator.value(), result.denominator.value())
+    }
+  }
+
+  proof values.failures_rule_out_values(key)
   var terms = Reader.open(key) else fail BadKey.truncated
   expansion = Expansion.read(edit terms)
   if not expansion.is_complete { fail BadKey.truncated }
+  proof values.key_settles_the_value(key, terms.head)
   if terms.bytes_read() < key.size { fail BadKey.trailing_bytes }
   expansion.value()
 }
@@ -120,9 +128,23 @@ pub fn decode(key: [u8]) -> Fraction fails BadKey {
 // doesn't allocate. `TooLarge` means that the key is valid, but one of them doesn't fit.
 pub fn decode_ints(key: [u8]) -> (Int, Int) fails BadKey | TooLarge {
   claim never allocates
+  claim (fails BadKey) == not is_key(key)
+  claim if succeeds { result.1 > 0 and format.key(result.0, result.1) == key }
+  claim every value: Value {
+    fits =
+      Int.min_value() <= value.numerator <= Int.max_value() and value.denominator <= Int.max_value()
+    if value.key() == key and fits { succeeds and value.reduces_to(result.0, result.1) }
+  }
 
+  proof values.failures_rule_out_values(key)
   var terms = Reader.open(key) else fail BadKey.truncated
   words = recurrence.read_words(edit terms)
+  proof if words is none {
+    values.long_heads_have_long_values(key, terms.head)
+  } else {
+    values.key_settles_the_value(key, terms.head)
+  }
+
   size = if words is none { key_size(key) } else { terms.bytes_read() }
   if size < key.size { fail BadKey.trailing_bytes }
 
@@ -139,15 +161,23 @@ pub fn key_size(bytes: [u8]) -> Size fails BadKey {
   claim never panics
   claim never allocates
   claim terminates
+  claim if succeeds { result <= bytes.size and is_key(bytes[..result]) }
+  claim every value: Value {
+    if bytes.starts_with(value.key()) { succeeds and result == value.key().size }
+  }
 
+  proof values.failures_rule_out_values(bytes)
   var terms = Reader.open(bytes) else fail BadKey.truncated
   loop {
-    invariant terms.is_at_term()
+    invariant terms.bytes == bytes and terms.is_at_term()
     decreases terms.bits_left()
 
     match terms.next() {
       :word(_) | :long(_) => {}
-      :end => return terms.bytes_read()
+      :end => {
+        proof values.key_settles_the_value(bytes, terms.head)
+        return terms.bytes_read()
+      }
       :cut => fail BadKey.truncated
     }
   }

@@ -1,9 +1,26 @@
 // Defines the format a bit at a time, and proves that it keeps order for fractions of any size.
-// None of this is compiled, and it shares no code with the encoder, which is tested against it.
+// None of this is compiled, and it shares no code with the encoder, which is proved to follow it.
 
 // The key of numerator / denominator, where the denominator is positive.
 pub spec fn key(numerator: Int, denominator: Int) -> [u8] {
   packed(key_bits(numerator, denominator))
+}
+
+// A fraction of any size, which needn't be in lowest terms.
+pub spec data Value { numerator: Int, denominator: Int } where denominator > 0
+
+pub spec fn Value.key(self) -> [u8] { key(@numerator, @denominator) }
+
+// Whether these parts have the same value, and are no larger. Only its lowest terms do that for
+// every way of writing a value.
+pub spec fn Value.reduces_to(self, numerator: Int, denominator: Int) -> Bool {
+  numerator * @denominator == @numerator * denominator
+    and 0 < denominator <= @denominator
+    and numerator.abs() <= @numerator.abs()
+}
+
+pub spec fn is_key(bytes: [u8]) -> Bool {
+  any value: Value { value.key() == bytes }
 }
 
 pub spec fn key_bits(numerator: Int, denominator: Int) -> [Bool] {

@@ -1,4 +1,5 @@
 import big { Integer, Nat }
+import ./format { Value }
 import ./tail
 
 pub data ZeroDenominator {}
@@ -15,6 +16,12 @@ pub Fraction is Shown {
   fn text(self) -> Text {
     if @denominator.limbs == [1] { "{@numerator}" } else { "{@numerator}/{@denominator}" }
   }
+}
+
+pub spec fn Fraction.value(self) -> Value {
+  proof parts_have_signs(self)
+
+  Value { numerator: @numerator.value(), denominator: @denominator.value() }
 }
 
 pub fn Fraction.new(take numerator: Integer, take denominator: Integer) -> Fraction

@@ -7,7 +7,7 @@ import ./format
 import ./header
 import ./spec/bits as strings { begins, bit_at, flipped, number, unpacked, word_bits }
 import ./spec/head as heads { Head }
-import ./spec/reading { bits_after, fits_no_key, has_head, is_cut }
+import ./spec/reading { bits_after, fits_no_key, has_head, holds_no_key, is_cut }
 
 part proofs/reader
 
@@ -141,7 +141,10 @@ pub type Reader {
 // Whether the reader is just after the last term that it read, and so hasn't passed the key's end.
 pub spec fn Reader.is_at_term(self) -> Bool { has_head(@bytes, @head) and @at == @head.bits().size }
 
-pub spec fn Reader.is_at_cut(self) -> Bool { @is_at_term() and is_cut(bits_after(@bytes, @head)) }
+// Whether the bytes run out in the next term or the end.
+pub spec fn Reader.is_at_cut(self) -> Bool {
+  @is_at_term() and is_cut(bits_after(@bytes, @head)) and holds_no_key(@bytes)
+}
 
 // Whether the bytes start with a key, and the reader has read just that.
 pub spec fn Reader.is_at_end(self) -> Bool {
@@ -164,10 +167,12 @@ spec fn Reader.has_read(self, item: Item, earlier: Head) -> Bool {
 // Reads the sign, or returns none if there are no bytes.
 pub inline fn Reader.open(bytes: [u8]) -> Reader? {
   claim (result is none) == (bytes.size == 0)
+  claim if result is none { holds_no_key(bytes) }
   claim if result is some(reader) {
     reader.bytes == bytes and reader.is_at_term() and reader.head.terms == []
   }
 
+  proof reading.keys_are_not_empty()
   is_negative = try bytes.first() < 0x80
   inversion = if is_negative { u64.max_value() } else { u64(0) }
   var reader = Reader {
@@ -312,7 +317,10 @@ inline fn Reader.next_from_bytes(edit self) -> Item fails BadKey {
       if @window.leading_zeros() < 8 * @bytes_read() - @at { fail :bad_padding }
       :end
     }
-    else => :cut
+    else => {
+      proof reading.cut_bytes_hold_no_key(@bytes, @head)
+      :cut
+    }
   }
 }
 

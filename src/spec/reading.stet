@@ -34,9 +34,19 @@ pub spec fn fits_no_key(bytes: [u8]) -> Bool {
   every whole: Head { not fits(bytes, whole) }
 }
 
+pub spec fn holds_no_key(bytes: [u8]) -> Bool {
+  every whole: Head {
+    if whole.is_whole() { not bytes.starts_with(whole.key()) }
+  }
+}
+
 // The code that comes after a key's first `count` terms.
 pub spec fn code_after(whole: Head, count: Int) -> [Bool] {
   if 0 <= count < whole.terms.size { code(whole.terms[count]) } else { end_mark() }
+}
+
+pub proof fn keys_are_not_empty() {
+  claim every whole: Head { whole.key().size > 0 }
 }
 
 pub proof fn head_grows(bytes: [u8], head: Head, term: Int) {
@@ -205,9 +215,7 @@ pub proof fn keys_are_unique(bytes: [u8], head: Head) {
 pub proof fn cut_bytes_hold_no_key(bytes: [u8], head: Head) {
   require has_head(bytes, head), is_cut(bits_after(bytes, head))
 
-  claim every whole: Head {
-    if whole.is_whole() { not bytes.starts_with(whole.key()) }
-  }
+  claim holds_no_key(bytes)
 
   prove every whole: Head {
     if whole.is_whole() { not bytes.starts_with(whole.key()) }

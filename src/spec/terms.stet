@@ -180,6 +180,28 @@ pub proof fn prepending_grows(terms: [Int], r: Ratio) {
   }
 }
 
+// A value in lowest terms is no shorter than any of its terms, or than the value of its first ones.
+pub proof fn terms_bound_the_convergent(terms: [Int], count: Int) {
+  require are_positive(terms), 0 <= count <= terms.size
+
+  claim convergent(terms[..count]).above <= convergent(terms).above
+  claim if count < terms.size { terms[count] <= convergent(terms).above }
+  decreases terms.size - count
+
+  front = terms[..count]
+  if count < terms.size {
+    terms_bound_the_convergent(terms, count + 1)
+    prove terms[..count + 1] == front + [terms[count]]
+    next_convergent(front, terms[count])
+    prepending_grows(front, ratio(1, 0))
+    prepending_grows(front, ratio(0, 1))
+    prove convergent(front).above * terms[count] >= convergent(front).above
+    prove convergent(front).above * terms[count] >= terms[count]
+  } else {
+    prove front == terms
+  }
+}
+
 // Euclid's algorithm finds the terms that were put in front of a proper tail.
 pub proof fn terms_are_found(terms: [Int], r: Ratio) {
   require are_positive(terms), r.is_proper()
