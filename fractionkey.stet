@@ -193,12 +193,25 @@ pub const missing_bits_ceiling = 1 << 24
 // would fill memory, so a bound that would need more than `max_missing_bits` of the cut term to be
 // filled in is moved outward instead. A limit above `missing_bits_ceiling` counts as that.
 pub fn bounds(prefix: [u8], max_missing_bits: Size = 4096) -> Bounds fails BadKey {
+  claim every value: Value {
+    if value.key().starts_with(prefix) { succeeds and result.holds(value) }
+  }
+
+  claim if is_key(prefix) {
+    succeeds
+      and result.lower is :inclusive(only)
+      and only.value().key() == prefix
+      and result.upper == result.lower
+  }
+
+  proof values.failures_rule_out_values(prefix)
   var terms = Reader.open(prefix) else return Bounds { lower: :unbounded, upper: :unbounded }
   known = Expansion.read(edit terms)
   if not known.is_complete {
     return interval.around(known, terms.cut_term(), min(max_missing_bits, missing_bits_ceiling))
   }
 
+  proof values.key_settles_the_value(prefix, terms.head)
   if terms.bytes_read() < prefix.size { fail BadKey.trailing_bytes }
   value = known.value()
   Bounds { lower: :inclusive(value), upper: :inclusive(value) }

@@ -11,6 +11,11 @@ pub spec data Value { numerator: Int, denominator: Int } where denominator > 0
 
 pub spec fn Value.key(self) -> [u8] { key(@numerator, @denominator) }
 
+// This is negative, 0 or positive, as the value is less than, equal to or greater than `other`.
+pub spec fn Value.difference(self, other: Value) -> Int {
+  @numerator * other.denominator - other.numerator * @denominator
+}
+
 // Whether these parts have the same value, and are no larger. Only its lowest terms do that for
 // every way of writing a value.
 pub spec fn Value.reduces_to(self, numerator: Int, denominator: Int) -> Bool {

@@ -3,13 +3,14 @@
 must not panic
 
 import big { Nat }
-import ./format
+import ./format { Value }
 import ./header
 import ./spec/bits as strings { begins, bit_at, flipped, number, unpacked, word_bits }
 import ./spec/head as heads { Head }
 import ./spec/reading { bits_after, fits_no_key, has_head, holds_no_key, is_cut }
+import ./spec/values
 
-part proofs/reader
+part proofs/reader, proofs/cut_term
 
 pub type BadKey =
   | truncated
@@ -65,6 +66,30 @@ pub data CutTerm {
   // end.
   can_be_end: Bool,
   can_end_with_one: Bool,
+}
+
+// Whether this is a well-formed description of the term that comes after `head`.
+pub spec fn CutTerm.follows(self, head: Head) -> Bool {
+  @leading.value() >= 1
+    and @fewest_missing >= 0
+    and (@most_missing else 0) >= 0
+    and @is_first == (head.terms.size == 0)
+    and @is_inverted == head.is_inverted()
+    and @can_end_with_one == (@is_first and not head.is_negative)
+}
+
+// Whether a value starts with `head`, and goes on in a way that this allows.
+pub spec fn CutTerm.admits(self, head: Head, value: Value) -> Bool {
+  if not values.has_terms(value, head) { return false }
+  rest = values.tail_of(value, head.terms.size)
+  if rest.below == 0 { return @can_be_end and @most_missing is none }
+  if rest.above == rest.below and not @can_end_with_one { return false }
+  term = rest.above / rest.below
+  if @most_missing is some(missing) and term >= (@leading.value() + 1) * big.power(2, missing) {
+    return false
+  }
+
+  term >= @leading.value() * big.power(2, @fewest_missing)
 }
 
 // A `term` has the header's size, and the count of digits that follow it.
@@ -241,7 +266,12 @@ pub fn Reader.load(self, digits: Digits) -> Nat {
 
 // Describes the incomplete term, after `next` has returned `cut`.
 pub fn Reader.cut_term(self) -> CutTerm {
-  proved require @is_at_term()
+  proved require @is_at_cut()
+
+  claim result.follows(@head)
+  claim every value: Value {
+    if values.is_related(@bytes, value) { result.admits(@head, value) }
+  }
 
   // Headers sort by width, so filling the missing bits with zeros and with ones gives the extremes.
   narrowest = @read_header(filler: 0)
@@ -255,7 +285,13 @@ pub fn Reader.cut_term(self) -> CutTerm {
     present.count = 8 * @bytes.size - present.start
   }
 
-  CutTerm {
+  proof {
+    position_counts_terms(@head)
+    some_digits_are_missing(bits_after(@bytes, @head), narrowest, widest)
+    prove present.bits(@bytes) == digits_present(bits_after(@bytes, @head), narrowest)
+  }
+
+  cut = CutTerm {
     leading: @load(present),
     fewest_missing: fewest_digits - present.count,
     most_missing: if widest is :term(_, digits) { digits - present.count } else { none },
@@ -264,6 +300,14 @@ pub fn Reader.cut_term(self) -> CutTerm {
     can_be_end: widest is :end and @end_refusal() is none,
     can_end_with_one: @at == 1 and not @is_negative,
   }
+
+  prove every value: Value {
+    if values.is_related(@bytes, value) { cut.admits(@head, value) }
+  } by {
+    cut_admits_the_value(@bytes, @head, narrowest, widest, cut, value)
+  }
+
+  cut
 }
 
 // Says why a key can't end after the terms that have been read, or returns none if it can.

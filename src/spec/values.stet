@@ -4,13 +4,50 @@
 import ../format { Value, is_key }
 import ./head as heads { Head }
 import ./reading { fits, fits_no_key, has_head, holds_no_key }
-import ./terms as series { convergent }
+import ./terms as series { Ratio, convergent, prepended, ratio }
 
 pub spec fn head_of(value: Value) -> Head { heads.head_of(value.numerator, value.denominator) }
 
 // Whether one of the bytes and a value's key is a prefix of the other.
 pub spec fn is_related(bytes: [u8], value: Value) -> Bool {
   bytes.starts_with(value.key()) or value.key().starts_with(bytes)
+}
+
+// The ratio whose continued fraction is a value's terms, which is 1 more than its magnitude.
+spec fn ratio_of(value: Value) -> Ratio {
+  ratio(value.numerator.abs() + value.denominator, value.denominator)
+}
+
+// What's left of a value after its first `count` terms.
+pub spec fn tail_of(value: Value, count: Int) -> Ratio { series.tail_after(ratio_of(value), count) }
+
+// Whether a value has this sign, and starts with these terms.
+pub spec fn has_terms(value: Value, head: Head) -> Bool {
+  r = tail_of(value, head.terms.size)
+  head.is_negative == (value.numerator < 0)
+    and ratio_of(value) == prepended(head.terms, r)
+    and r.above > 0
+    and 0 <= r.below <= r.above
+}
+
+pub proof fn value_splits(value: Value, count: Int) {
+  spec whole = head_of(value)
+  spec r = tail_of(value, count)
+
+  require 0 <= count <= whole.terms.size
+
+  claim has_terms(value, whole.first(count))
+  claim if r.below == 0 {
+    count == whole.terms.size
+  } else {
+    count < whole.terms.size and whole.terms[count] == r.above / r.below
+  }
+
+  claim if r.above == r.below { count == 0 and not whole.is_negative }
+
+  series.ratio_splits(ratio_of(value), count)
+  prove series.terms_of(r).size == whole.terms.size - count
+  if r.below > 0 { prove series.terms_of(r)[0] == r.above / r.below }
 }
 
 pub proof fn related_bytes_fit(bytes: [u8], value: Value) {
