@@ -20,6 +20,10 @@
 
 pub module
 
+// Every index, sum and conversion in the package has to be proved safe. The only recursion is in
+// `big`, whose multiplication and division split a long number in halves.
+must only panic explicitly
+
 import ./src/euclid
 import ./src/format { is_key }
 import ./src/fraction
@@ -60,6 +64,8 @@ OutOfOrder is Shown {
 // Returns a value's key. Equal values have the same key, whether or not they're in lowest terms.
 pub fn encode(value: Fraction) -> List<u8> {
   claim result == value.value().key()
+  claim never panics except ["deep recursion"]
+  claim terminates
 
   var key = List<u8>()
   append(edit key, value)
@@ -69,6 +75,8 @@ pub fn encode(value: Fraction) -> List<u8> {
 // Like `encode`, but adds the key to the end of `out`.
 pub fn append(edit out: List<u8>, value: Fraction) {
   claim out == old out + value.value().key()
+  claim never panics except ["deep recursion"]
+  claim terminates
 
   proof {
     fraction.parts_have_signs(value)
@@ -80,6 +88,8 @@ pub fn append(edit out: List<u8>, value: Fraction) {
 
 // Returns the key of numerator / denominator, which needn't be in lowest terms.
 pub fn encode_ints(numerator: Int, denominator: Int) -> List<u8> fails ZeroDenominator {
+  claim never panics
+  claim terminates
   claim fails == (denominator == 0)
   claim if denominator > 0 { succeeds and result == format.key(numerator, denominator) }
   claim if denominator < 0 { succeeds and result == format.key(-numerator, -denominator) }
@@ -91,6 +101,8 @@ pub fn encode_ints(numerator: Int, denominator: Int) -> List<u8> fails ZeroDenom
 
 // Like `encode_ints`, but adds the key to the end of `out`, and only allocates if that has to grow.
 pub fn append_ints(edit out: List<u8>, numerator: Int, denominator: Int) fails ZeroDenominator {
+  claim never panics
+  claim terminates
   claim fails == (denominator == 0)
   claim if denominator == 0 { out == old out }
   claim if denominator > 0 { out == old out + format.key(numerator, denominator) }
@@ -107,6 +119,8 @@ pub fn append_ints(edit out: List<u8>, numerator: Int, denominator: Int) fails Z
 
 // Returns a key's value in lowest terms. It accepts only what `encode` writes.
 pub fn decode(key: [u8]) -> Fraction fails BadKey {
+  claim never panics except ["deep recursion"]
+  claim terminates
   claim succeeds == is_key(key)
   claim if succeeds { result.value().key() == key }
   claim every value: Value {
@@ -127,6 +141,8 @@ pub fn decode(key: [u8]) -> Fraction fails BadKey {
 // Returns a key's numerator and denominator in lowest terms, with the sign on the numerator. It
 // doesn't allocate. `TooLarge` means that the key is valid, but one of them doesn't fit.
 pub fn decode_ints(key: [u8]) -> (Int, Int) fails BadKey | TooLarge {
+  claim never panics
+  claim terminates
   claim never allocates
   claim (fails BadKey) == not is_key(key)
   claim if succeeds { result.1 > 0 and format.key(result.0, result.1) == key }
@@ -193,6 +209,8 @@ pub const missing_bits_ceiling = 1 << 24
 // would fill memory, so a bound that would need more than `max_missing_bits` of the cut term to be
 // filled in is moved outward instead. A limit above `missing_bits_ceiling` counts as that.
 pub fn bounds(prefix: [u8], max_missing_bits: Size = 4096) -> Bounds fails BadKey {
+  claim never panics except ["deep recursion"]
+  claim terminates
   claim every value: Value {
     if value.key().starts_with(prefix) { succeeds and result.holds(value) }
   }
@@ -221,6 +239,8 @@ pub fn bounds(prefix: [u8], max_missing_bits: Size = 4096) -> Bounds fails BadKe
 // `right`, the first key of the next. A search goes left if its key is less than the separator.
 // It's a prefix of `right`, so `bounds` can read it. The keys may have other bytes after them.
 pub fn separator(left: [u8], right: [u8]) -> List<u8> fails OutOfOrder {
+  claim never panics
+  claim terminates
   claim succeeds == (left < right)
   claim if succeeds {
     left < result and result <= right and right.starts_with(result)

@@ -108,7 +108,9 @@ pub fn Tail.with_first_term(take self, term: Nat) -> Tail {
   (above, below) = @into_parts()
   proof series.one_more_term([], term.value(), rest)
   prove term.value() * above.value() >= above.value()
-  Tail(term.mul(above).add(below), above)
+  longer = term.mul(above).add(below)
+  proof larger_is_no_shorter(longer, above)
+  Tail(longer, above)
 }
 
 fn into_nat(take limbs: List<u64>) -> Nat {
