@@ -24,8 +24,28 @@ pub spec fn Fraction.value(self) -> Value {
   Value { numerator: @numerator.value(), denominator: @denominator.value() }
 }
 
+// The value of numerator / denominator, with the sign on its numerator.
+spec fn signed_value(numerator: Int, denominator: Int) -> Value {
+  require denominator != 0
+
+  Value {
+    numerator: if denominator < 0 { -numerator } else { numerator },
+    denominator: denominator.abs(),
+  }
+}
+
 pub fn Fraction.new(take numerator: Integer, take denominator: Integer) -> Fraction
     fails ZeroDenominator {
+  claim fails == (denominator.value() == 0)
+  claim if succeeds {
+    result.value() == signed_value(numerator.value(), denominator.value())
+  }
+
+  proof {
+    tail.size_bounds_value(numerator.magnitude.limbs)
+    tail.size_bounds_value(denominator.magnitude.limbs)
+  }
+
   if denominator.is_zero() { fail ZeroDenominator {} }
   is_negative = numerator.negative != denominator.negative
   Fraction {
@@ -35,6 +55,9 @@ pub fn Fraction.new(take numerator: Integer, take denominator: Integer) -> Fract
 }
 
 pub fn Fraction.from_ints(numerator: Int, denominator: Int) -> Fraction fails ZeroDenominator {
+  claim fails == (denominator == 0)
+  claim if succeeds { result.value() == signed_value(numerator, denominator) }
+
   Fraction(Integer.from_int(numerator), Integer.from_int(denominator))
 }
 

@@ -1,0 +1,89 @@
+// The rules in NOTES.md, stated only in terms of the calls that a user makes. A mistake in
+// src/format.stet could leave each function's own claims true, but not these.
+
+import ./fractionkey {
+  Fraction, bounds, decode, decode_ints, encode, encode_ints, key_size, separator,
+}
+import ./src/format
+import ./src/spec/head as heads
+
+// Comparing two keys as bytes gives the order of their values, and equal values have one key.
+pub proof fn keys_sort_by_value(a: Fraction, b: Fraction) {
+  claim (encode(a) < encode(b)) == (a.compare(b) < 0)
+  claim (encode(a) == encode(b)) == (a.compare(b) == 0)
+
+  // No key is a prefix of another, so it can have more columns after it.
+  claim if encode(b).starts_with(encode(a)) { a.compare(b) == 0 }
+
+  (x, y) = (a.value(), b.value())
+  if x.difference(y) < 0 {
+    format.smaller_fractions_have_smaller_keys(
+      x.numerator, x.denominator, y.numerator, y.denominator,
+    )
+  } else if x.difference(y) > 0 {
+    format.smaller_fractions_have_smaller_keys(
+      y.numerator, y.denominator, x.numerator, x.denominator,
+    )
+  } else {
+    format.equal_fractions_have_equal_keys(x.numerator, x.denominator, y.numerator, y.denominator)
+  }
+}
+
+// Ints have the same key as their Fraction, whatever their signs, so each rule holds for them too.
+pub proof fn ints_have_the_same_key(numerator: Int, denominator: Int) {
+  require denominator != 0
+
+  claim encode_ints(numerator, denominator) == encode(Fraction.from_ints(numerator, denominator))
+}
+
+// A key decodes to exactly its value, and no other way of writing that has a smaller denominator.
+pub proof fn keys_decode_exactly(value: Fraction) {
+  claim decode(encode(value)).compare(value) == 0
+  claim decode(encode(value)).denominator.compare(value.denominator) <= 0
+}
+
+pub proof fn ints_decode_exactly(numerator: Int, denominator: Int) {
+  require denominator > 0
+
+  spec parts = decode_ints(encode_ints(numerator, denominator))
+
+  claim parts.0 * denominator == numerator * parts.1 and 0 < parts.1 <= denominator
+
+  prove format.Value { numerator, denominator }.key() == format.key(numerator, denominator)
+}
+
+// The only bytes that are accepted for a value are those that the encoder writes.
+pub proof fn other_spellings_are_rejected(bytes: [u8]) {
+  claim if decode(bytes) returns value { encode(value) == bytes }
+  claim if decode_ints(bytes) returns (n, d) { encode_ints(n, d) == bytes }
+  claim if key_size(bytes) returns size { decode(bytes[..size]) succeeds }
+}
+
+// The bounds from a truncated key contain its value, wherever it was cut and whatever the limit is.
+pub proof fn bounds_contain_the_value(value: Fraction, size: Size, max_missing_bits: Size) {
+  claim if size <= encode(value).size {
+    bounds(encode(value)[..size], max_missing_bits).contains(value)
+  }
+}
+
+// A search for a value at or below one page's last goes left, and one for a value at or above the
+// next page's first goes right.
+pub proof fn searches_find_their_page(left: Fraction, right: Fraction, sought: Fraction) {
+  require left.compare(right) < 0
+
+  spec divider = separator(encode(left), encode(right))
+
+  claim if sought.compare(left) <= 0 { encode(sought) < divider }
+  claim if sought.compare(right) >= 0 { encode(sought) >= divider }
+
+  keys_sort_by_value(left, right)
+  keys_sort_by_value(sought, left)
+  keys_sort_by_value(right, sought)
+}
+
+// The first bytes below 0x08 and above 0xf7 are free for nulls and for the ends of a range.
+pub proof fn outer_bytes_are_free(value: Fraction) {
+  claim encode(value).size > 0 and 0x08 <= encode(value)[0] <= 0xf7
+
+  heads.outer_bytes_are_free(value.value().numerator, value.value().denominator)
+}
