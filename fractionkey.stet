@@ -185,7 +185,6 @@ pub fn key_size(bytes: [u8]) -> Size fails BadKey {
   proof values.failures_rule_out_values(bytes)
   var terms = Reader.open(bytes) else fail BadKey.truncated
   loop {
-    invariant terms.bytes == bytes and terms.is_at_term()
     decreases terms.bits_left()
 
     match terms.next() {
@@ -268,7 +267,6 @@ pub fn separator(left: [u8], right: [u8]) -> List<u8> fails OutOfOrder {
   if left >= right { fail OutOfOrder {} }
   common = left.common_prefix(right).size
   shortest = right[..common + 1]
-  proof less_past(left, shortest, common)
   proof less_past(right, shortest, common + 1)
   prove every other: [u8] {
     if left < other and other <= right { other.size > common }

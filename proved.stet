@@ -48,8 +48,6 @@ pub proof fn ints_decode_exactly(numerator: Int, denominator: Int) {
   spec parts = decode_ints(encode_ints(numerator, denominator))
 
   claim parts.0 * denominator == numerator * parts.1 and 0 < parts.1 <= denominator
-
-  prove format.Value { numerator, denominator }.key() == format.key(numerator, denominator)
 }
 
 // The only bytes that are accepted for a value are those that the encoder writes.

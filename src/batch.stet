@@ -53,7 +53,6 @@ pub inline fn Batch.extended(self, term: u64) -> Batch? {
     series.next_convergent(@terms, term)
     series.prepending_grows(@terms, ratio(1, 0))
     series.prepending_grows(@terms + [term], ratio(1, 0))
-    prove @p * term >= term
   }
 
   small = try Entry.of(term)
@@ -70,7 +69,6 @@ pub fn Batch.prepend_to(self, edit a: [u64], edit b: [u64]) -> (u64, u64) {
 
   var a_carry = u64(0), b_carry = u64(0)
   for i in 0..a.size {
-    invariant a[i..] == (old a)[i..] and b[i..] == (old b)[i..]
     invariant is_combination(a[..i], a_carry, @p, (old a)[..i], @last_p, (old b)[..i])
     invariant is_combination(b[..i], b_carry, @q, (old a)[..i], @last_q, (old b)[..i])
 
@@ -81,10 +79,8 @@ pub fn Batch.prepend_to(self, edit a: [u64], edit b: [u64]) -> (u64, u64) {
       combining_a_limb(b[..i], b_carry, @q, old a, @last_q, old b, b_sum)
     }
 
-    spec (a_done, b_done) = (a[..i], b[..i])
     a[i] = u64.wrap(a_sum)
     b[i] = u64.wrap(b_sum)
-    prove a[..i + 1] == a_done + [u64.wrap(a_sum)] and b[..i + 1] == b_done + [u64.wrap(b_sum)]
     a_carry = u64(a_sum >> 64)
     b_carry = u64(b_sum >> 64)
   }
@@ -96,7 +92,6 @@ pub fn Batch.prepend_to(self, edit a: [u64], edit b: [u64]) -> (u64, u64) {
       and (old b)[..a.size] == old b
     unfold is_combination(a, a_carry, @p, old a, @last_p, old b)
     unfold is_combination(b, b_carry, @q, old a, @last_q, old b)
-    big.value_after_push(a, a_carry)
     big.value_after_push(b, b_carry)
     series.prepending_is_linear(@terms, value_of(old a, old b))
   }
@@ -147,15 +142,6 @@ inline fn Batch.apply_inverse(self, edit a: [u64], edit b: [u64], is_negated: Bo
   var a_carry = 0, b_carry = 0
   for i in 0..a.size {
     invariant a[i..] == (old a)[i..] and b[i..] == (old b)[i..]
-    invariant is_combination(
-      a[..i],
-      a_carry,
-      sign * @last_q,
-      (old a)[..i],
-      -sign * @last_p,
-      (old b)[..i],
-    )
-    invariant is_combination(b[..i], b_carry, -sign * @q, (old a)[..i], sign * @p, (old b)[..i])
 
     a_part = i128(@last_q) * a[i] - i128(@last_p) * b[i]
     b_part = i128(@p) * b[i] - i128(@q) * a[i]
@@ -166,19 +152,13 @@ inline fn Batch.apply_inverse(self, edit a: [u64], edit b: [u64], is_negated: Bo
       combining_a_limb(b[..i], b_carry, -sign * @q, old a, sign * @p, old b, b_sum)
     }
 
-    spec (a_done, b_done) = (a[..i], b[..i])
     a[i] = u64.wrap(a_sum)
     b[i] = u64.wrap(b_sum)
-    prove a[..i + 1] == a_done + [u64.wrap(a_sum)] and b[..i + 1] == b_done + [u64.wrap(b_sum)]
     a_carry = Int(a_sum >> 64)
     b_carry = Int(b_sum >> 64)
   }
 
   proof {
-    prove a[..a.size] == a
-      and b[..a.size] == b
-      and (old a)[..a.size] == old a
-      and (old b)[..a.size] == old b
     nothing_is_carried_out(a, a_carry, sign * @last_q, old a, -sign * @last_p, old b)
     nothing_is_carried_out(b, b_carry, -sign * @q, old a, sign * @p, old b)
   }

@@ -21,11 +21,6 @@ pub fn write_key(edit out: List<u8>, is_negative: Bool, numerator: Nat, denomina
 
   claim out == old out + key_of(is_negative, numerator.value(), denominator.value())
 
-  proof tail.size_bounds_value(denominator.limbs)
-  prove if denominator.limbs.size == 1 { denominator.value() == denominator.limbs[0] } by {
-    unfold limbs_value(denominator.limbs) 2
-  }
-
   if denominator.limbs.size == 1 and numerator.to_u64() is some(word) and word < u64.max_value() {
     return write_word_key(edit out, is_negative, word, denominator.limbs[0])
   }
@@ -36,7 +31,6 @@ pub fn write_key(edit out: List<u8>, is_negative: Bool, numerator: Nat, denomina
   var rest = Tail(sum, copy denominator)
   spec whole = Head { is_negative, terms: terms_of(rest.value()) }
   while rest.above.size > 1 {
-    invariant writer.is_writing(out) and writer.before == old out
     invariant writer.head.with_terms(terms_of(rest.value())) == whole
     decreases rest.value().above + rest.value().below
 
@@ -55,20 +49,13 @@ pub fn write_key(edit out: List<u8>, is_negative: Bool, numerator: Nat, denomina
     // A large term or the end is near, and only a full division can settle it.
     (above, below) = rest.into_parts()
     NatDivision { quotient, remainder } = above.div_rem(below) else return writer.finish(edit out)
-    prove quotient.value() >= 1 and remainder.value() < above.value()
-    proof {
-      tail.larger_is_no_shorter(quotient, quotient)
-      tail.larger_is_no_shorter(below, remainder)
-    }
+    proof tail.larger_is_no_shorter(below, remainder)
 
     writer.term(edit out, quotient)
     rest = Tail(below, remainder)
   }
 
-  prove rest.value() == ratio(rest.above[0], rest.below[0]) by {
-    unfold limbs_value(rest.above) 2
-    unfold limbs_value(rest.below) 2
-  }
+  prove rest.value() == ratio(rest.above[0], rest.below[0])
 
   finish_in_words(edit writer, edit out, rest.above[0], rest.below[0])
 }
@@ -142,12 +129,10 @@ fn write_round(
   var batch = earlier, larger = dividend, smaller = divisor
   spec var found: [Int] = []
   while smaller != 0 {
-    invariant writer.is_writing(out) and writer.before == (old writer).before
     invariant writer.head == (old writer).head.with_terms(found)
     invariant batch.terms == earlier.terms + found
     invariant ratio(larger, smaller) == removed(found, ratio(dividend, divisor))
       and smaller <= larger
-    invariant has_margin(found, dividend, divisor)
     decreases smaller
 
     term = larger / smaller
@@ -160,7 +145,6 @@ fn write_round(
     batch = batch.extended(term) else never
   }
 
-  prove batch.terms[earlier.terms.size..] == found
   batch
 }
 
@@ -171,7 +155,6 @@ inline fn shifted_limb(limbs: [u64], at: Size, shift: Int) -> u64 {
   claim result == (limbs[at] <<% shift) + if at > 0 { spilled(limbs[at - 1], shift) } else { 0 }
 
   lower = if at > 0 { limbs[at - 1] } else { u64(0) }
-  proof shifted_words_do_not_overlap(limbs[at], lower, shift)
   (limbs[at] <<% shift) | ((lower >> 1) >> (63 - shift))
 }
 
@@ -182,12 +165,6 @@ pub fn write_word_key(edit out: List<u8>, is_negative: Bool, numerator: u64, den
 
   var writer = Writer(is_negative, proof_only(out))
   writer.word_term(edit out, numerator / denominator + 1)
-  proof big.division_is_unique(
-    numerator + denominator,
-    denominator,
-    numerator / denominator + 1,
-    numerator % denominator,
-  )
   finish_in_words(edit writer, edit out, denominator, numerator % denominator)
 }
 
@@ -201,7 +178,6 @@ inline fn finish_in_words(edit writer: Writer, edit out: List<u8>, dividend: u64
 
   var larger = dividend, smaller = divisor
   while smaller != 0 {
-    invariant writer.is_writing(out) and writer.before == (old writer).before and smaller <= larger
     invariant writer.head.with_terms(terms_of(ratio(larger, smaller))) == whole
     decreases smaller
 

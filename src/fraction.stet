@@ -41,11 +41,6 @@ pub fn Fraction.new(take numerator: Integer, take denominator: Integer) -> Fract
     result.value() == signed_value(numerator.value(), denominator.value())
   }
 
-  proof {
-    tail.size_bounds_value(numerator.magnitude.limbs)
-    tail.size_bounds_value(denominator.magnitude.limbs)
-  }
-
   if denominator.is_zero() { fail ZeroDenominator {} }
   is_negative = numerator.negative != denominator.negative
   Fraction {

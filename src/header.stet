@@ -59,8 +59,6 @@ pub fn low_ones(count: WordWidth) -> u64 { u64.max_value() >> (64 - count) }
 pub proof fn marks_are_the_formats() {
   claim end_mark.string() == format.end_mark()
   claim escape.string() == format.unary(3)
-
-  strings.unary_has_ones(3)
 }
 
 test of_word {

@@ -92,8 +92,6 @@ fn with_smallest_tail(known: Expansion, cut: CutTerm, max_missing_bits: Size) ->
   missing = min(cut.fewest_missing, max_missing_bits)
   term = cut.leading.shl(missing)
   spec smallest = term.value()
-  prove smallest >= 1
-  prove if term.limbs == [1] { smallest == 1 } by { unfold big.limbs_value(term.limbs) 2 }
   can_end = term.limbs != [1] or cut.can_end_with_one
   limit = known.followed_by(whole_tail(term))
   prove every value: Value {
@@ -121,7 +119,6 @@ fn with_largest_tail(known: Expansion, cut: CutTerm, max_missing_bits: Size) -> 
   if cut.most_missing is some(missing) and missing <= max_missing_bits {
     beyond = cut.leading.add(Nat.from_u64(1)).shl(missing)
     spec largest = beyond.value()
-    prove largest >= 1
     limit = known.followed_by(whole_tail(beyond))
     prove every value: Value {
       if cut.admits(known.head, value) {
@@ -156,6 +153,5 @@ fn whole_tail(take term: Nat) -> Tail {
   claim result.value() == ratio(term.value(), 1)
 
   one = Nat.from_u64(1)
-  proof tail.larger_is_no_shorter(term, one)
   Tail(term, one)
 }

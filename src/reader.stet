@@ -197,7 +197,6 @@ pub inline fn Reader.open(bytes: [u8]) -> Reader? {
     reader.bytes == bytes and reader.is_at_term() and reader.head.terms == []
   }
 
-  proof reading.keys_are_not_empty()
   is_negative = try bytes.first() < 0x80
   inversion = if is_negative { u64.max_value() } else { u64(0) }
   var reader = Reader {
@@ -209,7 +208,6 @@ pub inline fn Reader.open(bytes: [u8]) -> Reader? {
   }
 
   reader.move_to(1)
-  proof first_bit_is_the_sign(bytes, reader.head)
   reader
 }
 
@@ -248,17 +246,12 @@ pub fn Reader.load(self, digits: Digits) -> Nat {
     offset = digits.count - 64 * (i + 1)
     word = bits_at(@bytes, digits.start + offset)
     proof inverting_a_word(word, digits.inversion)
-    prove word_bits(word ^ digits.inversion) == bits[offset..offset + 64]
     limbs.push(word ^ digits.inversion)
   }
 
   first = bits_at(@bytes, digits.start)
   top = after_one(first ^ digits.inversion, digits.count % 64)
-  proof {
-    inverting_a_word(first, digits.inversion)
-    prove format.digits(top) == bits[..digits.count % 64]
-    limbs_have_the_digits(limbs, top, bits)
-  }
+  proof limbs_have_the_digits(limbs, top, bits)
 
   limbs.push(top)
   Nat { limbs }
@@ -286,6 +279,7 @@ pub fn Reader.cut_term(self) -> CutTerm {
   }
 
   proof {
+    // The position says whether this is the first term.
     position_counts_terms(@head)
     some_digits_are_missing(bits_after(@bytes, @head), narrowest, widest)
     prove present.bits(@bytes) == digits_present(bits_after(@bytes, @head), narrowest)
@@ -342,7 +336,6 @@ inline fn Reader.next_from_bytes(edit self) -> Item fails BadKey {
       proof term_is_next(self, size, digits)
       item: Item = if count < 64 {
         word = after_one(@peek(size, filler: @inversion), count)
-        prove format.digits(word) == digits.bits(@bytes)
         proof strings.digits_give_the_number(word)
         :word(word)
       } else {
@@ -445,7 +438,6 @@ inline fn bits_at(bytes: [u8], at: Int) -> u64 {
   claim every i in 0..64 { word_bits(result)[i] == bit_at(bytes, at + i) }
 
   first = at / 8
-  proof mask_has_low_bits(64)
   if first >= bytes.size { return 0 }
   if bytes.size - first <= 8 {
     word = bytes[first..].load_le64_padded()

@@ -47,7 +47,6 @@ pub inline fn Expansion.read(edit reader: Reader) -> Expansion fails BadKey {
   var steps = List<Step>(), last = Batch.empty(), is_complete = false
   loop {
     invariant reader.bytes == old reader.bytes and reader.is_at_term() and not is_complete
-    invariant reader.head.terms == terms_in(steps) + last.terms
     decreases reader.bits_left()
 
     match reader.next() {
@@ -88,9 +87,7 @@ fn start_batch(edit steps: List<Step>, full: Batch, term: u64) -> Batch {
 inline fn add_step(edit steps: List<Step>, take step: Step) {
   claim terms_in(steps) == terms_in(old steps) + terms_in([step])
 
-  spec before = steps
   steps.push(step)
-  prove steps[..before.size] == before
 }
 
 // Whether a fraction has this sign, and its magnitude is 1 less than `r`.
@@ -123,7 +120,6 @@ pub fn Expansion.followed_by(self, take rest: Tail) -> Fraction {
     tail.size_bounds_value(rest.above)
     series.prepending_grows(@head.terms, tail_value)
     series.prepending_twice(terms_in(@steps), @last.terms, tail_value)
-    prove @steps[..@steps.size] == @steps
   }
 
   rest.prepend_batch(@last)
@@ -132,7 +128,6 @@ pub fn Expansion.followed_by(self, take rest: Tail) -> Fraction {
     invariant are_positive(terms_in(@steps[..i]))
 
     proof {
-      prove @steps[..i + 1][..i] == @steps[..i]
       prove terms_in(@steps[..i + 1]) == terms_in(@steps[..i]) + terms_in([step])
       series.prepending_twice(terms_in(@steps[..i]), terms_in([step]), rest.value())
       prove if step is :single(term) {
@@ -160,7 +155,6 @@ fn Expansion.signed(self, take magnitude: Nat, take denominator: Nat) -> Fractio
     ratio(magnitude.value() + denominator.value(), denominator.value()),
   )
 
-  proof tail.larger_is_no_shorter(denominator, denominator)
   Fraction { numerator: Integer.from_sign_and_magnitude(@is_negative, magnitude), denominator }
 }
 
@@ -187,7 +181,6 @@ pub inline fn read_words(edit reader: Reader) -> (u64, u64)? fails BadKey {
   var numerator = u64(1), denominator = u64(0)
   var previous_numerator = u64(0), previous_denominator = u64(1)
   loop {
-    invariant reader.bytes == old reader.bytes and reader.is_at_term()
     invariant convergent(reader.head.terms) == ratio(numerator, denominator)
     invariant previous(reader.head.terms) == ratio(previous_numerator, previous_denominator)
     decreases reader.bits_left()

@@ -88,9 +88,7 @@ pub fn Tail.remove_batch(edit self, batch: Batch) {
   if top > 0 and @above[top] == 0 {
     proof {
       zeros_add_nothing(@above, top)
-      zeros_add_nothing(@below, top)
       size_bounds_value(@above[..top])
-      big.limb_place_value(top - 1)
     }
 
     @above.truncate(top)
@@ -104,10 +102,7 @@ pub fn Tail.with_first_term(take self, term: Nat) -> Tail {
   claim result.value() == prepended([term.value()], @value())
 
   proof size_bounds_value(@above)
-  spec rest = @value()
   (above, below) = @into_parts()
-  proof series.one_more_term([], term.value(), rest)
-  prove term.value() * above.value() >= above.value()
   longer = term.mul(above).add(below)
   proof larger_is_no_shorter(longer, above)
   Tail(longer, above)
@@ -116,10 +111,7 @@ pub fn Tail.with_first_term(take self, term: Nat) -> Tail {
 fn into_nat(take limbs: List<u64>) -> Nat {
   claim result.value() == limbs_value(limbs)
 
-  spec value = limbs_value(limbs)
   while limbs.last() == 0 {
-    invariant limbs_value(limbs) == value
-
     proof zeros_add_nothing(limbs, limbs.size - 1)
     _ = limbs.pop()
   }

@@ -64,8 +64,6 @@ pub inline fn Writer.word_term(edit self, edit out: List<u8>, term: u64) {
   proof {
     strings.dropping_the_leading_one(term)
     prove code == header.of_word(digits + 1)
-    prove format.code(term) == code.string() + low_bits(rest, digits)
-    strings.flipping_a_join(@head.is_inverted(), code.string(), low_bits(rest, digits))
   }
 
   if code.size + digits <= 64 {
@@ -134,7 +132,6 @@ pub inline fn Writer.finish(edit self, edit out: List<u8>) {
 
   @put(edit out, header.end_mark.bits, header.end_mark.size)
   proof {
-    header.marks_are_the_formats()
     prove @written(out) == unpacked(@before) + @head.ended()
     strings.packing_after_bytes(@before, @head.ended())
     last_word(out, @pending, @pending_size)
@@ -165,7 +162,6 @@ inline fn Writer.put(edit self, edit out: List<u8>, bits: u64, size: WordWidth) 
     proof {
       strings.loaded_word_keeps_bits(out, full.size)
       strings.unpacking_a_join(full, out[full.size..full.size + 8])
-      prove unpacked(out) == unpacked(full) + word_bits(@pending)
     }
 
     // This takes two shifts because all 64 bits may have been used.

@@ -17,7 +17,6 @@ proof fn combining_a_limb(done: [u64], carry: Int, m: Int, a: [u64], n: Int, b: 
   claim is_combination(done + [u64.wrap(sum)], sum >> 64, m, a[..i + 1], n, b[..i + 1])
 
   big.prefix_value_step(a, i)
-  big.prefix_value_step(b, i)
   big.value_after_push(done, u64.wrap(sum))
   big.limb_and_carry_value(i, u64.wrap(sum), sum >> 64, sum)
 }
@@ -30,5 +29,4 @@ proof fn nothing_is_carried_out(limbs: [u64], carry: Int, m: Int, a: [u64], n: I
   claim limbs_value(limbs) == total
 
   big.value_upper_bound(limbs)
-  prove carry == 0
 }

@@ -20,13 +20,6 @@ proof fn ones_complete_the_end(bits: [Bool], widest: Header) {
   require widest.starts(filled(bits, true)), strings.agree(bits, format.end_mark())
 
   claim widest is :end
-
-  prove every i in 0..4 { filled(bits, true)[i] }
-
-  if widest is :term(_, count) {
-    headers_precede_the_end(count + 1)
-    prove strings.common_size(format.header(count + 1), format.end_mark()) >= 0
-  }
 }
 
 // The digits of a cut term that come before the bytes run out.
@@ -43,9 +36,6 @@ proof fn some_digits_are_missing(bits: [Bool], narrowest: Header, widest: Header
   claim if widest is :term(_, count) { present.size <= count }
 
   if narrowest is :term(size, count) and size < bits.size {
-    own = format.header(count + 1)
-    prove every i in 0..size { bits[i] == own[i] } by { prove filled(bits, false)[i] == own[i] }
-    prove begins(bits, own)
     fillers_bound_the_width(bits, narrowest, widest, count + 1)
   }
 }
@@ -64,25 +54,14 @@ proof fn cut_bounds_the_term(bits: [Bool], narrowest: Header, widest: Header, te
 
   digits = format.digits(term)
   own = format.header(digits.size + 1)
-  prove every i in 0..min(bits.size, own.size) { bits[i] == own[i] } by {
-    prove format.code(term)[i] == own[i]
-  }
 
   fillers_bound_the_width(bits, narrowest, widest, digits.size + 1)
-  some_digits_are_missing(bits, narrowest, widest)
   if narrowest is :term(size, count) and size < bits.size {
     // The header is all there, so it's this term's.
     found = format.header(count + 1)
-    prove every i in 0..size { bits[i] == found[i] } by { prove filled(bits, false)[i] == found[i] }
-    prove strings.agree(found, own)
     if count < digits.size {
       format.headers_keep_order(count + 1, digits.size + 1)
       strings.agreeing_bits_have_no_order(found, own)
-    }
-
-    prove count == digits.size
-    prove every i in 0..present.size { digits[i] == present[i] } by {
-      prove format.code(term)[size + i] == bits[size + i]
     }
   }
 
@@ -97,8 +76,6 @@ proof fn scaled_powers_keep_order(factor: Int, smaller: Int, larger: Int) {
   require factor >= 0, smaller <= larger
 
   claim factor * big.power(2, smaller) <= factor * big.power(2, larger)
-
-  big.power_of_two_is_monotonic(smaller, larger)
 }
 
 proof fn cut_admits_the_value(
@@ -132,7 +109,6 @@ proof fn cut_admits_the_value(
   reading.heads_are_unique(bytes, head, whole)
   values.value_splits(value, count)
   if r.below == 0 {
-    prove head == whole
     ones_complete_the_end(bits, widest)
   } else {
     cut_bounds_the_term(bits, narrowest, widest, whole.terms[count])

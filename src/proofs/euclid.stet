@@ -36,10 +36,9 @@ proof fn rounds_are_short(terms: [Int], dividend: u64, divisor: u64) {
     rest = removed(terms, ratio(dividend, divisor))
     series.removing_undoes_prepending(terms, ratio(dividend, divisor))
     series.prepending_is_linear(terms, rest)
+
+    // The round's words are this matrix times two numbers that are each at least the margin.
     prove convergent(terms).above * rest.above >= convergent(terms).above * (1 << 33)
-    prove convergent(terms).below * rest.above >= convergent(terms).below * (1 << 33)
-    prove previous(terms).above * rest.below >= previous(terms).above * (1 << 33)
-    prove previous(terms).below * rest.below >= previous(terms).below * (1 << 33)
   }
 }
 
@@ -59,7 +58,6 @@ proof fn removing_multiplies_error(terms: [Int], r: Ratio, guess: Ratio, unit: I
     term = terms[terms.size - 1]
     removing_multiplies_error(front, r, guess, unit, error)
     series.next_convergent(front, term)
-    prove terms == front + [term]
     limit = error * (convergent(front).above + convergent(front).below)
     off = removed(front, r).below - unit * removed(front, guess).below
     prove -(term * limit) <= term * off <= term * limit
@@ -76,18 +74,16 @@ proof fn margin_suffices(terms: [Int], dividend: u64, divisor: u64, r: Ratio, un
   }
 
   if terms.size > 0 {
-    guess = removed(terms, ratio(dividend, divisor))
     rounds_are_short(terms, dividend, divisor)
     removing_multiplies_error(terms, r, ratio(dividend, divisor), unit, 2 * unit)
+
+    // The remainder and its divisor are off by at most 2 * weight units together, which is less
+    // than the margin.
     weight = convergent(terms).above
       + convergent(terms).below
       + previous(terms).above
       + previous(terms).below
     prove unit * weight < unit * (1 << 32)
-    prove unit * (previous(terms).above + previous(terms).below) >= 0
-    prove unit * (convergent(terms).above + convergent(terms).below) >= 0
-    prove unit * guess.below >= unit * (1 << 33)
-    prove unit * (guess.above - guess.below) >= unit * (1 << 33)
   }
 }
 
@@ -111,9 +107,6 @@ proof fn round_continues(
   // A batch has room for two rounds.
   claim convergent(earlier + longer).above < 1 << 62
 
-  prove longer[..found.size] == found
-  prove larger / smaller >= 1
-  prove removed(longer, ratio(dividend, divisor)) == ratio(smaller, larger % smaller)
   rounds_are_short(longer, dividend, divisor)
   series.prepending_twice(earlier, longer, ratio(1, 0))
   series.prepending_is_linear(earlier, convergent(longer))
@@ -141,20 +134,12 @@ spec fn spilled(word: u64, shift: Int) -> u64 {
   (word >> 1) >> (63 - shift)
 }
 
-proof fn shifted_words_do_not_overlap(high: u64, low: u64, shift: Int) {
-  require 0 <= shift < 64
-
-  claim (high <<% shift) | spilled(low, shift) == (high <<% shift) + spilled(low, shift) by bits
-}
-
 proof fn shifting_splits_a_word(word: u64, shift: Int) {
   require 0 <= shift < 64
 
-  claim word * (1 << shift) == spilled(word, shift) * (1 << 64) + (word <<% shift) by {
-    cases shift
-  }
+  claim word * (1 << shift) == spilled(word, shift) * (1 << 64) + (word <<% shift)
 
-  claim (word <<% shift) + (1 << shift) <= 1 << 64 by { cases shift }
+  claim (word <<% shift) + (1 << shift) <= 1 << 64
 }
 
 proof fn leading_zeros_make_room(top: u64, lesser: u64) {
@@ -171,9 +156,6 @@ spec fn pair(above: [u64; 2], below: [u64; 2]) -> Ratio {
 
 proof fn two_limbs(above: [u64; 2], below: [u64; 2]) {
   claim value_of(above, below) == pair(above, below)
-
-  unfold limbs_value(above) 3
-  unfold limbs_value(below) 3
 }
 
 // The top two limbs of a shifted number are that number, rounded down to a whole unit.
@@ -192,17 +174,12 @@ proof fn shifted_top_is_near(limbs: [u64], shift: Int, words: [u64; 2]) {
   shifting_splits_a_word(limbs[top], shift)
   shifting_splits_a_word(limbs[top - 1], shift)
   big.value_split_at_limb(limbs, top)
-  big.value_split_at_limb(limbs, top - 1)
   high = limbs[top - 1] + limbs[top] * (1 << 64)
   low = limbs_value(limbs[..top - 1])
-  prove limbs_value(limbs[top - 1..]) == high
   prove limbs_value(limbs) == low + unit * high
   spill = if top > 1 { Int(spilled(limbs[top - 2], shift)) } else { 0 }
-  prove words[0] + words[1] * (1 << 64) == factor * high + spill
   big.multiply_both_sides(unit, words[0] + words[1] * (1 << 64), factor * high + spill)
-  big.multiply_both_sides(factor, limbs_value(limbs), low + unit * high)
   if top > 1 { spill_is_near(limbs, top - 2, shift) }
-  prove 0 <= factor * low - unit * spill < unit
 }
 
 proof fn spill_is_near(limbs: [u64], at: Int, shift: Int) {
@@ -217,13 +194,8 @@ proof fn spill_is_near(limbs: [u64], at: Int, shift: Int) {
   shifting_splits_a_word(limbs[at], shift)
   big.prefix_value_step(limbs, at)
   big.value_upper_bound(limbs[..at])
-  big.limb_place_value(at)
-  prove unit == place * (1 << 64)
   big.multiply_both_sides(place, limbs[at] * factor, spilled(limbs[at], shift) * (1 << 64) + kept)
-  prove factor * limbs_value(limbs[..at + 1]) - unit * spilled(limbs[at], shift)
-    == factor * low + place * kept
   prove 0 <= factor * low < factor * place
-  prove place * (kept + factor) <= place * (1 << 64)
 }
 
 proof fn top_bits_are_near(rest: Tail, shift: Int, above: [u64; 2], below: [u64; 2]) {
@@ -239,8 +211,6 @@ proof fn top_bits_are_near(rest: Tail, shift: Int, above: [u64; 2], below: [u64;
 
   big.value_split_at_limb(rest.above, top)
   big.value_split_at_limb(rest.below, top)
-  prove limbs_value(rest.above[top..]) == rest.above[top]
-    and limbs_value(rest.below[top..]) == rest.below[top]
   rounding_keeps_order(
     limbs_value(rest.below),
     limbs_value(rest.above),
@@ -249,7 +219,6 @@ proof fn top_bits_are_near(rest: Tail, shift: Int, above: [u64; 2], below: [u64;
     big.place_value(2 * top),
   )
   leading_zeros_make_room(rest.above[top], rest.above[top])
-  leading_zeros_make_room(rest.above[top], rest.below[top])
   shifted_top_is_near(rest.above, shift, above)
   shifted_top_is_near(rest.below, shift, below)
   exact = scaled(rest.value(), 1 << shift)
@@ -289,14 +258,11 @@ proof fn first_round_is_right(
   claim is_near(removed(terms, exact), rest, unit, unit * (1 << 32))
   claim if terms.size > 0 { removed(terms, exact).is_proper() }
 
-  two_limbs(above, below)
   rounds_are_short(terms, above[1], below[1])
   margin_suffices(terms, above[1], below[1], top_bits, 1 << 64)
   errors_add_up(exact, top_bits, ratio(above[1], below[1]), unit, 1 << 64, 1)
   margin_suffices(terms, above[1], below[1], exact, unit * (1 << 64))
   removing_multiplies_error(terms, exact, top_bits, unit, unit)
-  prove unit * (previous(terms).above + previous(terms).below) <= unit * (1 << 32)
-  prove unit * (convergent(terms).above + convergent(terms).below) <= unit * (1 << 32)
 }
 
 // Rounding a guess to a step that's larger than its error leaves it within two steps.
@@ -307,10 +273,6 @@ proof fn errors_add_up(r: Ratio, guess: Ratio, rounded: Ratio, unit: Int, step: 
     is_near(guess, rounded, step, step)
 
   claim is_near(r, rounded, unit * step, 2 * (unit * step))
-
-  prove unit * error <= unit * step
-  prove -(unit * step) <= unit * (guess.above - step * rounded.above) <= unit * step
-  prove -(unit * step) <= unit * (guess.below - step * rounded.below) <= unit * step
 }
 
 proof fn second_words_are_near(
@@ -337,8 +299,6 @@ proof fn second_words_are_near(
   prove above[1] >= 1 << 33 and below[1] <= above[1]
   prove gap <= 30 and step >= 1 << 32
   leading_zeros_make_room(above[1], above[1])
-  leading_zeros_make_room(above[1], below[1])
-  top_word_is_near(above[0], above[1], gap)
   top_word_is_near(below[0], below[1], gap)
   rounding_keeps_order(guess.below, guess.above, words.below, words.above, step)
   errors_add_up(exact, guess, words, unit, step, 1 << 32)
@@ -349,9 +309,7 @@ proof fn top_word_is_near(low: u64, high: u64, gap: Int) {
 
   spec step = 1 << (64 - gap)
 
-  claim 0 <= low + high * (1 << 64) - step * ((high <<% gap) + spilled(low, gap)) < step by {
-    cases gap
-  }
+  claim 0 <= low + high * (1 << 64) - step * ((high <<% gap) + spilled(low, gap)) < step
 
   shifting_splits_a_word(high, gap)
 }

@@ -23,8 +23,6 @@ proof fn tail_is_at_least(head: Head, cut: CutTerm, value: Value, missing: Int, 
   claim if term == 1 and not cut.can_end_with_one { difference(r, ratio(term, 1)) > 0 }
 
   big.power_of_two_is_monotonic(missing, cut.fewest_missing)
-  prove term <= cut.leading.value() * big.power(2, cut.fewest_missing)
-  if r.below > 0 { prove term * r.below <= (r.above / r.below) * r.below }
 }
 
 proof fn tail_is_less(head: Head, cut: CutTerm, value: Value, beyond: Int) {
@@ -35,6 +33,4 @@ proof fn tail_is_less(head: Head, cut: CutTerm, value: Value, beyond: Int) {
   spec r = values.tail_of(value, head.terms.size)
 
   claim difference(r, ratio(beyond, 1)) < 0
-
-  prove (r.above / r.below + 1) * r.below <= beyond * r.below
 }

@@ -6,10 +6,6 @@ proof fn inverting_a_word(word: u64, inversion: u64) {
   require inversion == 0 or inversion == u64.max_value()
 
   claim word_bits(word ^ inversion) == flipped(inversion != 0, word_bits(word))
-
-  prove every k in 0..64 {
-    has_bit(word ^ inversion, k) == (has_bit(word, k) != (inversion != 0))
-  } by bits
 }
 
 proof fn filling_a_word(stored: u64, missing: u64, inversion: u64, filler: u64) {
@@ -34,8 +30,6 @@ proof fn mask_has_low_bits(present: Int) {
   spec mask = if present == 64 { u64(0) } else { u64.max_value() >> present }
 
   claim every i in 0..64 { word_bits(mask)[i] == (i >= present) }
-
-  prove every k in 0..64 { has_bit(mask, k) == (k + present < 64) } by bits
 }
 
 proof fn shifting_drops_bits(word: u64, shift: Int) {
@@ -64,8 +58,6 @@ proof fn last_bytes_are_loaded(bytes: [u8], at: Int, word: u64) {
 
   prove every i in 0..64 {
     word_bits(word.swap_bytes())[i] == bit_at(bytes, 8 * first + i)
-  } by {
-    prove u8.wrap(word >> (8 * (i / 8))) == (bytes[first..].get(i / 8) else 0)
   }
 
   shifting_drops_bits(word.swap_bytes(), at % 8)
@@ -81,15 +73,9 @@ proof fn nine_bytes_are_loaded(bytes: [u8], at: Int) {
   claim every i in 0..64 { word_bits(word)[i] == bit_at(bytes, at + i) }
 
   (high, low) = (bytes.load_be64(first), bytes[first + 8])
-  strings.loaded_word_keeps_bits(bytes, first)
-  prove every i in 0..64 { word_bits(high)[i] == bit_at(bytes, 8 * first + i) } by {
-    prove unpacked(bytes[first..first + 8])[i] == bit_at(bytes, 8 * first + i)
-  }
+  prove every i in 0..64 { word_bits(high)[i] == bit_at(bytes, 8 * first + i) }
 
   joining_a_byte(high, low, shift)
-  prove every i in 0..64 { word_bits(word)[i] == bit_at(bytes, at + i) } by {
-    if i + shift < 64 { prove word_bits(word)[i] == word_bits(high)[i + shift] }
-  }
 }
 
 proof fn joining_a_byte(high: u64, low: u8, shift: Int) {
@@ -118,12 +104,6 @@ proof fn leading_one_is_added(bits: u64, count: Int) {
 proof fn leading_zeros_are_clear(word: u64) {
   claim every i in 0..word.leading_zeros() { not word_bits(word)[i] }
   claim if word.leading_zeros() < 64 { word_bits(word)[word.leading_zeros()] }
-
-  prove every k in 0..64 {
-    if k + word.leading_zeros() >= 64 { not has_bit(word, k) }
-  } by bits
-
-  prove if word.leading_zeros() < 64 { has_bit(word, 63 - word.leading_zeros()) } by bits
 }
 
 proof fn leading_ones_are_unary(word: u64) {
@@ -132,9 +112,7 @@ proof fn leading_ones_are_unary(word: u64) {
   claim every i in 0..ones { word_bits(word)[i] }
   claim if ones < 64 { not word_bits(word)[ones] }
 
-  leading_zeros_are_clear(~word)
   prove every k in 0..64 { has_bit(~word, k) != has_bit(word, k) } by bits
-  prove every i in 0..64 { word_bits(~word)[i] != word_bits(word)[i] }
 }
 
 // Long terms.
@@ -155,24 +133,13 @@ proof fn limbs_have_the_digits(limbs: [u64], top: u64, bits: [Bool]) {
   decreases limbs.size
 
   if limbs.size == 0 {
-    prove limbs + [top] == [top] and format.digits(top) == bits
-    unfold big.limbs_value([top]) 2
     strings.digits_give_the_number(top)
   } else {
     front = bits[..bits.size - 64]
-    prove every i in 0..limbs.size - 1 {
-      word_bits(limbs[1..][i]) == front[front.size - 64 * (i + 1)..front.size - 64 * i]
-    } by {
-      prove word_bits(limbs[i + 1]) == bits[bits.size - 64 * (i + 2)..bits.size - 64 * (i + 1)]
-    }
 
     limbs_have_the_digits(limbs[1..], top, front)
-    prove (limbs + [top])[1..] == limbs[1..] + [top]
-    value = number(front) * (1 << 64) + limbs[0]
-    prove big.limbs_value(limbs + [top]) == value
     strings.digits_of_limbs(number(front), limbs[0])
     prove bits == front + word_bits(limbs[0])
-    strings.digits_give_the_number(value)
   }
 }
 
@@ -205,10 +172,6 @@ proof fn wide_header_is_read(bits: [Bool], run: Int, excess: Int) {
   require format.digits(excess) == bits[run + 5..2 * run + 5]
 
   claim format.header(excess + 3).size == 2 * run + 5 and begins(bits, format.header(excess + 3))
-
-  strings.unary_has_ones(3)
-  strings.unary_has_ones(run)
-  prove format.header(excess + 3) == format.unary(3) + format.unary(run) + format.digits(excess)
 }
 
 // Where a header that's been read sorts among those of all widths.
@@ -225,33 +188,17 @@ proof fn header_has_its_place(found: Header, bits: [Bool], width: Int) {
   claim if found is :enormous and width <= 1 << 57 { format.precedes(other, bits) }
   claim if found is :end { format.precedes(other, bits) }
 
-  headers_precede_the_end(width)
   if found is :term(_, count) {
     own = format.header(count + 1)
-    if width < count + 1 {
-      format.headers_keep_order(width, count + 1)
-      strings.longer_strings_keep_order(other, own, other, bits)
-    }
+    if width < count + 1 { strings.longer_strings_keep_order(other, own, other, bits) }
 
-    if width > count + 1 {
-      format.headers_keep_order(count + 1, width)
-      strings.longer_strings_keep_order(own, other, bits, other)
-    }
-  }
-
-  if found is :end {
-    strings.longer_strings_keep_order(other, format.end_mark(), other, bits)
+    if width > count + 1 { format.headers_keep_order(count + 1, width) }
   }
 
   if found is :enormous and width <= 1 << 57 {
-    strings.unary_has_ones(3)
-    if width <= 3 {
-      strings.unary_has_ones(width - 1)
-      strings.first_difference_decides(other, bits, width - 1)
-    } else {
+    if width <= 3 {} else {
       run = format.digits(width - 3).size
       digits_are_few(width - 3, 57)
-      strings.unary_has_ones(run)
       strings.first_difference_decides(other, bits, run + 4)
     }
   }
@@ -263,20 +210,7 @@ proof fn digits_are_few(n: Int, limit: Int) {
   claim (format.digits(n).size < limit) == (n < 1 << limit)
   decreases n
 
-  if n > 1 and limit > 0 {
-    digits_are_few(n / 2, limit - 1)
-    prove 1 << limit == 2 * (1 << (limit - 1))
-  }
-}
-
-proof fn headers_precede_the_end(width: Int) {
-  require width >= 1
-
-  claim format.precedes(format.header(width), format.end_mark())
-
-  ones = min(width - 1, 3)
-  strings.unary_has_ones(ones)
-  strings.first_difference_decides(format.header(width), format.end_mark(), ones)
+  if n > 1 and limit > 0 { digits_are_few(n / 2, limit - 1) }
 }
 
 // Whatever the filler, a header says whether the bits hold a term, an end or neither.
@@ -294,15 +228,7 @@ proof fn header_settles_the_item(found: Header, bits: [Bool], filler: Bool) {
   claim if not is_term and not is_end { is_cut(bits) }
 
   all = filled(bits, filler)
-  prove every i in 0..bits.size { all[i] == bits[i] }
   if not is_term and not is_end {
-    prove not begins(bits, format.end_mark()) by {
-      if found is :term(_, count) {
-        headers_precede_the_end(count + 1)
-        prove strings.common_size(format.header(count + 1), format.end_mark()) >= 0
-      }
-    }
-
     prove every width in 1..bits.size + 1 {
       if begins(bits, format.header(width)) { bits.size < format.header(width).size + width - 1 }
     } by {
@@ -315,22 +241,9 @@ proof fn header_settles_the_item(found: Header, bits: [Bool], filler: Bool) {
 
 // Items.
 
-proof fn first_bit_is_the_sign(bytes: [u8], head: Head) {
-  require bytes.size > 0, head == Head { is_negative: bytes[0] < 0x80, terms: [] }
-
-  claim has_head(bytes, head) and head.bits().size == 1
-
-  unfold head.bits()
-  byte = bytes[0]
-  prove has_bit(byte, 7) == (byte >= 0x80) by bits
-}
-
 proof fn position_counts_terms(head: Head) {
   claim (head.bits().size == 1) == (head.terms.size == 0)
   claim if head.terms.last() == 1 { (head.bits().size == 2) == (head.terms.size == 1) }
-
-  unfold head.bits() 2
-  prove format.code(1) == [false]
 }
 
 proof fn term_is_next(reader: Reader, size: Int, digits: Digits) {
@@ -349,10 +262,7 @@ proof fn term_is_next(reader: Reader, size: Int, digits: Digits) {
   claim reader.head.with_term(term).bits().size == digits.start + digits.count and size > 0
   claim (term == 1) == (digits.count == 0) and (term > u64.max_value()) == (digits.count >= 64)
 
-  prove digits.bits(reader.bytes) == rest[size..size + digits.count]
-  prove format.code(term) == format.header(digits.count + 1) + rest[size..size + digits.count]
   reading.head_grows(reader.bytes, reader.head, term)
-  digits_are_few(term, 1)
   digits_are_few(term, 64)
 }
 
@@ -364,15 +274,7 @@ proof fn padding_is_leading_zeros(reader: Reader) {
   claim (reader.window.leading_zeros() >= end - reader.at)
     == every i in reader.at..end { not bit_at(reader.bytes, i) }
 
-  zeros = reader.window.leading_zeros()
   leading_zeros_are_clear(reader.window)
-  if zeros < end - reader.at {
-    prove bit_at(reader.bytes, reader.at + zeros)
-  } else {
-    prove every i in reader.at..end { not bit_at(reader.bytes, i) } by {
-      prove not word_bits(reader.window)[i - reader.at]
-    }
-  }
 }
 
 proof fn code_splits(bits: u64, header_size: Int, count: Int) {
@@ -384,7 +286,6 @@ proof fn code_splits(bits: u64, header_size: Int, count: Int) {
     == strings.low_bits(bits >> count, header_size) + word_bits(digits)[..count]
 
   prove every k in 0..64 { has_bit(bits >> count, k) == has_bit(bits, k + count) } by bits
-  prove every k in 0..64 { has_bit(digits, k) == has_bit(bits, k + count - 64) } by bits
 }
 
 proof fn short_entry_is_a_code(table: ShortTerms, word: u64, short: ShortTerm) {
@@ -392,8 +293,6 @@ proof fn short_entry_is_a_code(table: ShortTerms, word: u64, short: ShortTerm) {
 
   claim short.term >= 1 and short.size > 0
   claim format.code(short.term) == word_bits(word)[..short.size]
-
-  prove short.is_right_at(Int(word >> (64 - lookup_bits)))
 
   top_bits_are_low_bits(word, short.size)
 }
@@ -424,11 +323,6 @@ proof fn short_term_is_next(table: ShortTerms, reader: Reader, short: ShortTerm)
 
   short_entry_is_a_code(table, reader.window ^ reader.inversion, short)
   inverting_a_word(reader.window, reader.inversion)
-  prove every i in 0..short.size {
-    bits_after(reader.bytes, reader.head)[i] == format.code(short.term)[i]
-  } by {
-    prove word_bits(reader.window)[i] == unpacked(reader.bytes)[reader.at + i]
-  }
 
   reading.head_grows(reader.bytes, reader.head, short.term)
   shifting_drops_bits(reader.window, short.size)

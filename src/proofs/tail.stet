@@ -5,9 +5,6 @@ pub proof fn size_bounds_value(limbs: [u64]) {
   claim if limbs.size > 0 {
     (limbs[limbs.size - 1] != 0) == (limbs_value(limbs) >= place_value(2 * (limbs.size - 1)))
   }
-
-  big.value_upper_bound(limbs)
-  if limbs.size > 0 { big.value_split_at_limb(limbs, limbs.size - 1) }
 }
 
 // Nats that are in order meet the `require` of `Tail.new`.
@@ -26,10 +23,6 @@ proof fn zeros_add_nothing(limbs: [u64], size: Int) {
   require 0 <= size <= limbs.size, every i in size..limbs.size { limbs[i] == 0 }
 
   claim limbs_value(limbs[..size]) == limbs_value(limbs)
-
-  big.value_of_zeros(limbs[size..])
-  big.value_of_concat(limbs[..size], limbs[size..])
-  prove limbs[..size] + limbs[size..] == limbs
 }
 
 proof fn batch_takes_less_than_a_limb(batch: Batch, r: Ratio) {

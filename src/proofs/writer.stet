@@ -5,12 +5,6 @@ proof fn aligning(bits: u64, size: WordWidth, is_inverted: Bool, aligned: u64) {
 
   claim word_bits(aligned)[..size] == flipped(is_inverted, low_bits(bits, size))
   claim size == 64 or aligned <<% size == 0 by bits
-
-  prove every k in 0..64 {
-    if k >= 64 - size {
-      has_bit(aligned, k) == (has_bit(bits, k - 64 + size) != is_inverted)
-    }
-  } by bits
 }
 
 // The top `size` bits of `aligned` follow those that are pending, and may spill into a second word.
@@ -34,10 +28,6 @@ proof fn gathering(pending: u64, pending_size: PendingSize, aligned: u64, size: 
         has_bit(aligned, k + pending_size)
       }
   } by bits
-
-  prove every k in 0..64 {
-    has_bit(second, k) == has_bit(aligned, k + pending_size - 64)
-  } by bits
 }
 
 proof fn last_word(out: [u8], pending: u64, size: PendingSize) {
@@ -48,18 +38,12 @@ proof fn last_word(out: [u8], pending: u64, size: PendingSize) {
 
   bytes: [u8] = pending.be_bytes()
   bits = word_bits(pending)[..size]
-  prove every k in 0..8 { bytes[k] == byte_of(pending, 7 - k) } by { cases k }
   strings.stored_word_keeps_bits(bytes, pending)
   prove every k in 0..64 {
     if k + size < 64 { not has_bit(pending, k) }
   } by bits
 
-  prove every i in size..64 { not strings.bit_at(bytes, i) } by {
-    prove unpacked(bytes)[i] == word_bits(pending)[i]
-  }
-
   strings.padding_completes_bytes(bytes, bits)
-  prove bytes.starts_with(format.packed(bits))
   strings.packing_after_bytes(out, bits)
 }
 
@@ -73,14 +57,6 @@ proof fn long_header(is_inverted: Bool, excess: u64, run: Code) {
 
   header.marks_are_the_formats()
   strings.digits_of_word(excess)
-  prove format.header(excess + 3)
-    == header.escape.string() + run.string() + low_bits(excess, run.size - 1)
-  strings.flipping_a_join(
-    is_inverted,
-    header.escape.string() + run.string(),
-    low_bits(excess, run.size - 1),
-  )
-  strings.flipping_a_join(is_inverted, header.escape.string(), run.string())
 }
 
 // The digits of a number without its lowest `at` limbs.
@@ -97,7 +73,6 @@ proof fn top_limb_digits(limbs: [u64]) {
 
   claim digits_from(limbs, limbs.size - 1) == low_bits(top, top.bit_width() - 1)
 
-  big.value_split_at_limb(limbs, limbs.size - 1)
   strings.digits_of_word(top)
 }
 
@@ -110,9 +85,6 @@ proof fn next_limb_digits(is_inverted: Bool, limbs: [u64], at: Int) {
       + flipped(is_inverted, low_bits(limbs[at], 64))
 
   high = limbs[at + 1..]
-  big.value_split_at_limb(limbs, at)
   big.value_split_at_limb(high, high.size - 1)
-  prove big.limbs_value(high) >= 1
   strings.digits_of_limbs(big.limbs_value(high), limbs[at])
-  strings.flipping_a_join(is_inverted, digits_from(limbs, at + 1), word_bits(limbs[at]))
 }

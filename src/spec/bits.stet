@@ -74,7 +74,6 @@ pub proof fn packing_keeps_bits(bits: [Bool]) {
   if bits.size > 0 {
     rest = bits[min(8, bits.size)..]
     packing_keeps_bits(rest)
-    prove packed(bits)[1..] == packed(rest)
     first_byte_keeps_bits(bits)
     prove every i in 0..8 * packed(bits).size {
       bit_at(packed(bits), i) == (i < bits.size and bits[i])
@@ -92,20 +91,7 @@ proof fn first_byte_keeps_bits(bits: [Bool]) {
   }
 
   byte = packed(bits)[0]
-  byte_is_its_bits(byte)
   prove every i in 0..8 { has_bit(byte, 7 - i) == (i < bits.size and bits[i]) } by { cases i }
-}
-
-proof fn byte_is_its_bits(byte: u8) {
-  claim byte
-    == 128 * Int(has_bit(byte, 7))
-      + 64 * Int(has_bit(byte, 6))
-      + 32 * Int(has_bit(byte, 5))
-      + 16 * Int(has_bit(byte, 4))
-      + 8 * Int(has_bit(byte, 3))
-      + 4 * Int(has_bit(byte, 2))
-      + 2 * Int(has_bit(byte, 1))
-      + Int(has_bit(byte, 0)) by bits
 }
 
 pub proof fn same_bits_are_same_bytes(bytes: [u8], prefix: [u8]) {
@@ -113,15 +99,8 @@ pub proof fn same_bits_are_same_bytes(bytes: [u8], prefix: [u8]) {
 
   if begins(unpacked(bytes), unpacked(prefix)) {
     prove every i in 0..prefix.size { bytes[i] == prefix[i] } by {
-      prove every k in 0..8 { has_bit(bytes[i], k) == has_bit(prefix[i], k) } by {
-        prove unpacked(bytes)[8 * i + 7 - k] == unpacked(prefix)[8 * i + 7 - k]
-      }
-
-      byte_is_its_bits(bytes[i])
-      byte_is_its_bits(prefix[i])
+      prove every k in 0..8 { has_bit(bytes[i], k) == has_bit(prefix[i], k) }
     }
-
-    prove bytes[..prefix.size] == prefix
   }
 }
 
@@ -145,15 +124,8 @@ pub proof fn digits_after_shift(high: Int, low: u64, count: Int) {
   decreases count
 
   if count > 0 {
-    n = high * (1 << count) + low
-    half = high * (1 << (count - 1))
-    prove 1 << count == 2 * (1 << (count - 1))
-    prove n == 2 * half + low and half >= 1
     digits_after_shift(high, low >> 1, count - 1)
-    prove n / 2 == half + (low >> 1) and n % 2 == low % 2
     prove every k in 0..63 { has_bit(low >> 1, k) == has_bit(low, k + 1) } by bits
-    prove has_bit(low, 0) == (low % 2 == 1) by bits
-    prove low_bits(low, count) == low_bits(low >> 1, count - 1) + [n % 2 == 1]
   }
 }
 
@@ -166,11 +138,6 @@ pub proof fn digits_of_word(word: u64) {
   low = word ^ (u64(1) <<% count)
   prove low < (u64(1) <<% count) and word - low == (u64(1) <<% count) by bits
   digits_after_shift(1, low, count)
-  prove every k in 0..64 {
-    if k < count { has_bit(low, k) == has_bit(word, k) }
-  } by bits
-
-  prove low_bits(low, count) == low_bits(word, count)
 }
 
 pub proof fn digits_of_limbs(high: Int, limb: u64) {
@@ -191,10 +158,6 @@ pub proof fn dropping_the_leading_one(word: u64) {
   claim rest < 1 << count and rest == word - (1 << count)
 
   digits_of_word(word)
-  prove rest < (u64(1) <<% count) and word - rest == (u64(1) <<% count) by bits
-  prove every k in 0..64 {
-    if k < count { has_bit(rest, k) == has_bit(word, k) }
-  } by bits
 }
 
 pub proof fn shifting_joins_bits(high: u64, high_size: Int, low: u64, low_size: Int) {
@@ -231,16 +194,10 @@ pub proof fn packing_after_bytes(before: [u8], bits: [Bool]) {
   unpacking_a_join(before, packed(bits))
   packing_keeps_bits(bits)
   padding_completes_bytes(before + packed(bits), unpacked(before) + bits)
-  prove begins(unpacked(before + packed(bits)), unpacked(before) + bits)
-  prove (before + packed(bits)).starts_with(packed(unpacked(before) + bits))
 }
 
 pub proof fn unpacking_a_join(a: [u8], b: [u8]) {
   claim unpacked(a + b) == unpacked(a) + unpacked(b)
-
-  prove every i in 0..8 * (a.size + b.size) {
-    bit_at(a + b, i) == if i < 8 * a.size { bit_at(a, i) } else { bit_at(b, i - 8 * a.size) }
-  }
 }
 
 // A word that's stored with its highest byte first has its bits in order.
@@ -248,20 +205,12 @@ pub proof fn stored_word_keeps_bits(bytes: [u8], word: u64) {
   require bytes.size == 8, every k in 0..8 { bytes[k] == byte_of(word, 7 - k) }
 
   claim unpacked(bytes) == word_bits(word)
-
-  prove every i in 0..64 {
-    has_bit(byte_of(word, 7 - i / 8), 7 - i % 8) == has_bit(word, 63 - i)
-  } by bits
 }
 
 pub proof fn loaded_word_keeps_bits(bytes: [u8], at: Int) {
   require 0 <= at, at + 8 <= bytes.size
 
   claim unpacked(bytes[at..at + 8]) == word_bits(bytes.load_be64(at))
-
-  word = bytes.load_be64(at)
-  prove every k in 0..8 { bytes[at + k] == byte_of(word, 7 - k) } by { cases k }
-  stored_word_keeps_bits(bytes[at..at + 8], word)
 }
 
 // How many bits two strings have in common at their start.
@@ -280,16 +229,12 @@ pub proof fn first_difference_decides(a: [Bool], b: [Bool], at: Int) {
   require 0 <= at < min(a.size, b.size), not a[at], b[at], every i in 0..at { a[i] == b[i] }
 
   claim precedes(a, b)
-
-  prove common_size(a, b) == at
 }
 
 pub proof fn longer_strings_keep_order(a: [Bool], b: [Bool], longer_a: [Bool], longer_b: [Bool]) {
   require precedes(a, b), begins(longer_a, a), begins(longer_b, b)
 
   claim precedes(longer_a, longer_b)
-
-  first_difference_decides(longer_a, longer_b, common_size(a, b))
 }
 
 // The number that has a leading 1, and then these digits.
@@ -306,11 +251,7 @@ pub proof fn digits_give_the_number(n: Int) {
 
   claim number(digits(n)) == n
 
-  unfold number(digits(n))
-  if n > 1 {
-    digits_give_the_number(n / 2)
-    prove digits(n)[..digits(n).size - 1] == digits(n / 2)
-  }
+  if n > 1 { digits_give_the_number(n / 2) }
 }
 
 // A number's first digits say where it is, to within a power of two.
@@ -323,13 +264,7 @@ pub proof fn leading_digits_bound_a_number(leading: Int, n: Int) {
 
   decreases n
 
-  if digits(n).size == digits(leading).size {
-    prove digits(n) == digits(leading)
-    digits_give_the_number(n)
-    digits_give_the_number(leading)
-  } else {
-    prove digits(n) == digits(n / 2) + [n % 2 == 1]
+  if digits(n).size == digits(leading).size {} else {
     leading_digits_bound_a_number(leading, n / 2)
-    prove step == 2 * big.power(2, digits(n / 2).size - digits(leading).size)
   }
 }

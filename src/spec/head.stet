@@ -58,10 +58,6 @@ pub spec fn head_of(numerator: Int, denominator: Int) -> Head {
 pub proof fn bits_with_term(head: Head, term: Int) {
   claim head.with_term(term).bits() == head.bits() + flipped(head.is_inverted(), code(term))
   claim head.with_term(term).is_inverted() == not head.is_inverted()
-
-  prove head.with_term(term).first(head.terms.size) == head
-
-  unfold head.with_term(term).bits()
 }
 
 proof fn format_continues(head: Head, r: Ratio) {
@@ -72,14 +68,8 @@ proof fn format_continues(head: Head, r: Ratio) {
   if r.below > 0 {
     term = r.above / r.below
     rest = ratio(r.below, r.above % r.below)
-    after = term_bits(rest.above, rest.below)
     format_continues(head.with_term(term), rest)
     bits_with_term(head, term)
-    prove head.terms + terms_of(r) == head.with_term(term).terms + terms_of(rest)
-    flipping_a_join(head.is_inverted(), code(term), inverted(after))
-    prove flipped(head.is_inverted(), inverted(after)) == flipped(not head.is_inverted(), after)
-  } else {
-    prove head.terms + terms_of(r) == head.terms
   }
 }
 
@@ -93,10 +83,6 @@ pub proof fn every_value_has_a_head(numerator: Int, denominator: Int) {
   r = ratio(numerator.abs() + denominator, denominator)
   format_continues(sign, r)
   series.euclid_is_canonical(r)
-  all = term_bits(r.above, r.below)
-  prove sign.bits() == [numerator >= 0] by { unfold sign.bits() }
-  prove flipped(numerator < 0, all) == if numerator < 0 { inverted(all) } else { all }
-  prove head_of(numerator, denominator).ended() == format.key_bits(numerator, denominator)
 }
 
 // The value of a whole head, in lowest terms.
@@ -129,13 +115,9 @@ pub proof fn heads_are_in_lowest_terms(numerator: Int, denominator: Int) {
 
   r = ratio(numerator.abs() + denominator, denominator)
   series.ratio_splits(r, head.terms.size)
-  series.euclid_is_canonical(r)
-  series.canonical_terms_are_found(head.terms)
   end = series.tail_after(r, head.terms.size)
   prove end.below == 0
-  prove head.terms[..head.terms.size] == head.terms
   series.prepending_is_linear(head.terms, end)
-  prove numerator == end.above * head.numerator() and denominator == end.above * head.denominator()
 }
 
 pub proof fn outer_bytes_are_free(numerator: Int, denominator: Int) {
@@ -146,14 +128,8 @@ pub proof fn outer_bytes_are_free(numerator: Int, denominator: Int) {
 
   r = ratio(numerator.abs() + denominator, denominator)
   all = term_bits(r.above, r.below)
-  format.terms_precede_the_end(r.above / r.below, inverted(term_bits(r.below, r.above % r.below)))
-  prove format.precedes(all, end_mark())
   prove not all[0]
-      or (all.size > 1 and not all[1])
-      or (all.size > 2 and not all[2])
-      or (all.size > 3 and not all[3]) by {
-    unfold format.precedes(all, end_mark()) 5
-  }
-
-  prove all.size >= 5
+    or (all.size > 1 and not all[1])
+    or (all.size > 2 and not all[2])
+    or (all.size > 3 and not all[3])
 }

@@ -56,12 +56,6 @@ pub proof fn head_grows(bytes: [u8], head: Head, term: Int) {
   claim head.with_term(term).bits().size == head.bits().size + code(term).size
 
   heads.bits_with_term(head, term)
-  start = head.bits().size
-  prove every i in start..start + code(term).size {
-    unpacked(bytes)[i] == head.with_term(term).bits()[i]
-  } by {
-    prove bits_after(bytes, head)[i - start] == code(term)[i - start]
-  }
 }
 
 proof fn key_has_its_heads(whole: Head, count: Int) {
@@ -75,10 +69,7 @@ proof fn key_has_its_heads(whole: Head, count: Int) {
 
   if count < whole.terms.size {
     key_has_its_heads(whole, count + 1)
-    prove whole.first(count + 1) == front.with_term(whole.terms[count])
     heads.bits_with_term(front, whole.terms[count])
-  } else {
-    prove front == whole
   }
 }
 
@@ -88,13 +79,6 @@ proof fn next_code_agrees(bytes: [u8], whole: Head, count: Int) {
   claim agree(bits_after(bytes, whole.first(count)), code_after(whole, count))
 
   key_has_its_heads(whole, count)
-  front = whole.first(count)
-  (rest, next) = (bits_after(bytes, front), code_after(whole, count))
-  prove every i in 0..min(rest.size, next.size) { rest[i] == next[i] } by {
-    at = front.bits().size + i
-    prove whole.ended()[at] == (front.bits() + flipped(front.is_inverted(), next))[at]
-    prove unpacked(bytes)[at] == whole.ended()[at]
-  }
 }
 
 // No code is a prefix of another, or of the end.
@@ -106,11 +90,8 @@ proof fn codes_are_told_apart(term: Int, other: Int) {
 
   if term < other { format.codes_keep_order(term, other) }
   if other < term { format.codes_keep_order(other, term) }
-  format.terms_precede_the_end(term, [])
-  prove code(term) + [] == code(term)
   prove strings.common_size(code(term), code(other)) >= 0
     and strings.common_size(code(other), code(term)) >= 0
-  prove strings.common_size(code(term), end_mark()) >= 0
 }
 
 proof fn fitting_bytes_agree(bytes: [u8], whole: Head) {
@@ -119,9 +100,7 @@ proof fn fitting_bytes_agree(bytes: [u8], whole: Head) {
   claim agree(unpacked(bytes), whole.ended())
   claim whole.key().size == (whole.ended().size + 7) / 8
 
-  strings.padding_completes_bytes(bytes, whole.ended())
   strings.padding_completes_bytes(whole.key(), whole.ended())
-  strings.same_bits_are_same_bytes(whole.key(), bytes)
 }
 
 // The terms that are read from some bytes are the first ones of any key that the bytes fit.
@@ -136,22 +115,13 @@ pub proof fn heads_are_unique(bytes: [u8], head: Head, whole: Head) {
   decreases head.terms.size
 
   fitting_bytes_agree(bytes, whole)
-  prove unpacked(bytes)[0] == head.bits()[0] and unpacked(bytes)[0] == whole.ended()[0]
   if count > 0 {
     front = head.first(count - 1)
     term = head.terms[count - 1]
-    prove head == front.with_term(term)
-    heads.bits_with_term(front, term)
     heads_are_unique(bytes, front, whole)
-    prove begins(bits_after(bytes, front), code(term)) by {
-      prove every i in 0..code(term).size { bits_after(bytes, front)[i] == code(term)[i] } by {
-        prove unpacked(bytes)[front.bits().size + i] == head.bits()[front.bits().size + i]
-      }
-    }
+    prove begins(bits_after(bytes, front), code(term))
 
-    prove agree(code(term), code_after(whole, count - 1))
     codes_are_told_apart(term, if count <= whole.terms.size { whole.terms[count - 1] } else { 1 })
-    prove whole.terms[..count] == whole.terms[..count - 1] + [term]
   }
 
   next_code_agrees(bytes, whole, count)
@@ -165,7 +135,6 @@ pub proof fn end_settles_the_key(bytes: [u8], head: Head, whole: Head) {
 
   heads_are_unique(bytes, head, whole)
   if head.terms.size < whole.terms.size { codes_are_told_apart(whole.terms[head.terms.size], 1) }
-  prove whole == head
   fitting_bytes_agree(bytes, whole)
 }
 
@@ -181,11 +150,7 @@ pub proof fn end_completes_the_key(bytes: [u8], head: Head) {
   claim if not (head.is_whole() and is_padded) { fits_no_key(bytes) }
 
   strings.padding_completes_bytes(bytes, head.ended())
-  prove every i in size - 4..size { unpacked(bytes)[i] == head.ended()[i] } by {
-    prove bits_after(bytes, head)[i - size + 4] == end_mark()[i - size + 4]
-  }
 
-  prove begins(unpacked(bytes), head.ended())
   prove every whole: Head {
     if fits(bytes, whole) { whole == head and bytes.starts_with(head.key()) }
   } by {
@@ -202,9 +167,6 @@ pub proof fn keys_are_unique(bytes: [u8], head: Head) {
   }
 
   strings.padding_completes_bytes(bytes, head.ended())
-  next_code_agrees(bytes, head, head.terms.size)
-  prove head.first(head.terms.size) == head
-  prove has_head(bytes, head) and begins(bits_after(bytes, head), end_mark())
   prove every whole: Head {
     if fits(bytes, whole) { whole == head }
   } by {
@@ -226,11 +188,6 @@ pub proof fn cut_bytes_hold_no_key(bytes: [u8], head: Head) {
       key_has_its_heads(whole, count)
       fitting_bytes_agree(bytes, whole)
       prove begins(rest, code_after(whole, count))
-      if count < whole.terms.size {
-        width = format.digits(whole.terms[count]).size + 1
-        prove header(width).size >= 1
-        prove begins(rest, header(width)) and rest.size >= header(width).size + width - 1
-      }
     }
   }
 }

@@ -58,8 +58,6 @@ pub spec fn previous(terms: [Int]) -> Ratio { prepended(terms, ratio(0, 1)) }
 
 pub proof fn one_more_term(terms: [Int], term: Int, r: Ratio) {
   claim prepended(terms + [term], r) == prepended(terms, ratio(term * r.above + r.below, r.above))
-
-  prove (terms + [term])[..terms.size] == terms
 }
 
 pub proof fn prepending_twice(first: [Int], second: [Int], r: Ratio) {
@@ -69,8 +67,6 @@ pub proof fn prepending_twice(first: [Int], second: [Int], r: Ratio) {
   if second.size > 0 {
     front = second[..second.size - 1]
     term = second[second.size - 1]
-    prove first + second == (first + front) + [term]
-    one_more_term(first + front, term, r)
     prepending_twice(first, front, ratio(term * r.above + r.below, r.above))
   }
 }
@@ -88,8 +84,6 @@ pub proof fn prepending_is_linear(terms: [Int], r: Ratio) {
     term = terms[terms.size - 1]
     prepending_is_linear(front, ratio(term * r.above + r.below, r.above))
     prepending_is_linear(front, ratio(term, 1))
-    prove previous(terms) == convergent(front)
-    prove convergent(terms) == prepended(front, ratio(term, 1))
   }
 }
 
@@ -98,8 +92,6 @@ pub proof fn next_convergent(terms: [Int], term: Int) {
   claim convergent(terms + [term]).below == convergent(terms).below * term + previous(terms).below
   claim previous(terms + [term]) == convergent(terms)
 
-  one_more_term(terms, term, ratio(1, 0))
-  one_more_term(terms, term, ratio(0, 1))
   prepending_is_linear(terms, ratio(term, 1))
 }
 
@@ -138,7 +130,6 @@ pub proof fn removing_twice(first: [Int], second: [Int], r: Ratio) {
 
   if second.size > 0 {
     front = second[..second.size - 1]
-    prove (first + second)[..first.size + front.size] == first + front
     removing_twice(first, front, r)
   }
 }
@@ -156,7 +147,6 @@ pub proof fn removing_is_linear(terms: [Int], r: Ratio) {
     front = terms[..terms.size - 1]
     removing_is_linear(front, r)
     next_convergent(front, terms[terms.size - 1])
-    prove terms == front + [terms[terms.size - 1]]
   }
 }
 
@@ -175,7 +165,6 @@ pub proof fn prepending_grows(terms: [Int], r: Ratio) {
 
   if terms.size > 0 {
     term = terms[terms.size - 1]
-    prove term * r.above >= r.above
     prepending_grows(terms[..terms.size - 1], ratio(term * r.above + r.below, r.above))
   }
 }
@@ -191,14 +180,9 @@ pub proof fn terms_bound_the_convergent(terms: [Int], count: Int) {
   front = terms[..count]
   if count < terms.size {
     terms_bound_the_convergent(terms, count + 1)
-    prove terms[..count + 1] == front + [terms[count]]
     next_convergent(front, terms[count])
     prepending_grows(front, ratio(1, 0))
     prepending_grows(front, ratio(0, 1))
-    prove convergent(front).above * terms[count] >= convergent(front).above
-    prove convergent(front).above * terms[count] >= terms[count]
-  } else {
-    prove front == terms
   }
 }
 
@@ -213,10 +197,7 @@ pub proof fn terms_are_found(terms: [Int], r: Ratio) {
     term = terms[terms.size - 1]
     longer = ratio(term * r.above + r.below, r.above)
     big.division_is_unique(longer.above, r.above, term, r.below)
-    prove terms_of(longer) == [term] + terms_of(r)
-    prove term * r.above >= r.above
     terms_are_found(terms[..terms.size - 1], longer)
-    prove terms == terms[..terms.size - 1] + [term]
   }
 }
 
@@ -229,17 +210,8 @@ pub proof fn canonical_terms_are_found(terms: [Int]) {
 
   term = terms[terms.size - 1]
   front = terms[..terms.size - 1]
-  prove terms_of(ratio(term, 1)) == [term] by { unfold terms_of(ratio(term, 1)) 2 }
-  prove convergent(terms) == prepended(front, ratio(term, 1))
-  prepending_grows(terms, ratio(1, 0))
+  prove terms_of(ratio(term, 1)) == [term]
   if terms.size > 1 { terms_are_found(front, ratio(term, 1)) }
-  prove terms == front + [term]
-  prove terms_of(convergent(terms)) == terms
-  r = convergent(terms)
-  if r.above == r.below {
-    big.division_is_unique(r.above, r.below, 1, 0)
-    prove terms_of(r) == [1] by { unfold terms_of(r) 2 }
-  }
 }
 
 pub proof fn euclid_is_canonical(r: Ratio) {
@@ -250,8 +222,6 @@ pub proof fn euclid_is_canonical(r: Ratio) {
   decreases r.below
 
   rest = ratio(r.below, r.above % r.below)
-  prove r.above / r.below >= 1
-  prove terms_of(r) == [r.above / r.below] + terms_of(rest)
   if rest.below > 0 { euclid_is_canonical(rest) }
 }
 
@@ -279,10 +249,7 @@ pub proof fn ratio_splits(r: Ratio, count: Int) {
   if count > 0 {
     rest = ratio(r.below, r.above % r.below)
     term = r.above / r.below
-    prove terms_of(r) == [term] + terms_of(rest)
     ratio_splits(rest, count - 1)
-    prove terms_of(r)[..count] == [term] + terms_of(rest)[..count - 1]
     prepending_twice([term], terms_of(rest)[..count - 1], tail_after(r, count))
-    one_more_term([], term, rest)
   }
 }

@@ -46,8 +46,6 @@ pub proof fn value_splits(value: Value, count: Int) {
   claim if r.above == r.below { count == 0 and not whole.is_negative }
 
   series.ratio_splits(ratio_of(value), count)
-  prove series.terms_of(r).size == whole.terms.size - count
-  if r.below > 0 { prove series.terms_of(r)[0] == r.above / r.below }
 }
 
 pub proof fn related_bytes_fit(bytes: [u8], value: Value) {
@@ -67,15 +65,9 @@ pub proof fn failures_rule_out_values(bytes: [u8]) {
 
   claim every value: Value {
     if holds_no_key(bytes) { not bytes.starts_with(value.key()) }
-  } by {
-    related_bytes_fit(bytes, value)
   }
 
   claim if holds_no_key(bytes) { not is_key(bytes) }
-
-  prove every whole: Head {
-    if fits_no_key(bytes) { not fits(bytes, whole) }
-  }
 }
 
 pub proof fn key_settles_the_value(bytes: [u8], head: Head) {
@@ -90,7 +82,6 @@ pub proof fn key_settles_the_value(bytes: [u8], head: Head) {
   }
 
   heads.every_whole_head_has_a_value(head)
-  prove Value { numerator: head.numerator(), denominator: head.denominator() }.key() == head.key()
   reading.keys_are_unique(bytes, head)
   prove every value: Value {
     if is_related(bytes, value) {
@@ -100,8 +91,6 @@ pub proof fn key_settles_the_value(bytes: [u8], head: Head) {
     related_bytes_fit(bytes, value)
     heads.heads_are_in_lowest_terms(value.numerator, value.denominator)
   }
-
-  prove if bytes.size == head.key().size { bytes == head.key() }
 }
 
 // No value is shorter than that of its first terms.
@@ -116,7 +105,6 @@ pub proof fn long_heads_have_long_values(bytes: [u8], head: Head) {
     related_bytes_fit(bytes, value)
     reading.heads_are_unique(bytes, head, head_of(value))
     heads.heads_are_in_lowest_terms(value.numerator, value.denominator)
-    series.canonical_terms_are_found(head_of(value).terms)
     series.terms_bound_the_convergent(head_of(value).terms, head.terms.size)
   }
 }
