@@ -29,7 +29,7 @@ examples/gear_index.stet is a small index with row numbers and pages. Build it w
 | `append`, `append_ints` | The same, onto the end of your own buffer |
 | `decode(key)`, `decode_ints(key)` | Returns the value in lowest terms. Anything that the encoder wouldn't write fails with `BadKey`, and `decode_ints` fails with `TooLarge` if a part doesn't fit |
 | `key_size(bytes)` | Checks the key at the start of `bytes`, and says where it ends. No key is a prefix of another, so you can put more columns after one |
-| `bounds(prefix)` | Returns the interval of values whose keys start with these bytes |
+| `bounds(prefix)` | Returns the interval of values whose keys start with these bytes. It's wider if over 4,096 bits of one term are missing, a limit that `max_missing_bits` can raise as far as 2^24 |
 | `separator(left, right)` | Returns the shortest bytes `s` with `left < s <= right` |
 
 Use `compare` on Fractions that may not be in lowest terms, since `==` tells 1/2 from 2/4. Keys have no checksum, so a flipped bit can give another valid key.
@@ -49,15 +49,27 @@ These are for random fractions on one core of a server, from bench/speed.stet an
 For long keys, the time of `encode`, `decode` and `bounds` grows with the square of the size, so limit the size of any that you don't trust.
 
 ## What's proved
-- In the format, as src/format.stet defines it, a smaller fraction has a smaller key and equal fractions have the same key, whatever their sign or size. That the fast encoder writes this format is only tested.
-- `separator` succeeds exactly when `left < right`. Its result is a prefix of `right` that sends every search to the correct page, and no shorter bytes would.
-- No bytes can make `key_size` panic or hang. Neither it nor `decode_ints` allocates.
-- `Fraction.compare` gives the numerical order, and `encode_ints` fails only for a denominator of 0.
+These hold for the code that you call, and for fractions and bytes of any size. proved.stet states the first six in terms of those calls alone.
+- Comparing two keys as bytes gives the order of their values. Equal fractions have the same key, and no key is a prefix of another. Ints have the same key as their `Fraction`.
+- A key decodes to exactly its value, in lowest terms. `decode_ints` does that whenever both parts fit in Ints.
+- `decode` and `decode_ints` accept only what the encoders write, and `key_size` only bytes that start with that. So any other spelling of a value is rejected.
+- `bounds` accepts a key that's cut anywhere, and its interval contains the value, whatever `max_missing_bits` is.
+- A separator sends every search to the correct page.
+- No key starts with a byte below 0x08 or above 0xf7.
+- The encoders write the format that src/format.stet defines. `append` and `append_ints` keep what was in the buffer. The calls on Ints fail only for a denominator of 0, and then change nothing.
+- `key_size` finds the end of any key, whatever follows it. `decode_ints` fails with `BadKey` exactly when the bytes aren't a key. Neither allocates.
+- The bounds of a whole key are just its value.
+- `separator` succeeds exactly when `left < right`. Its result is a prefix of `right`, and no shorter bytes would do.
+- `Fraction.compare` and `Bounds.contains` follow the numerical order.
+- No input makes any call in the table panic or loop forever. Every index and sum in the package is proved safe.
+
+The proofs stop at these points:
+- They assume the claims of Stet's `big` and std, which are proved separately.
+- They don't cover running out of memory, or how long a call takes. For `encode`, `append`, `decode` and `bounds`, they don't cover running out of stack either, since `big` recurses on the halves of a long number.
+- `stet add` says that 4 loops may not terminate, because it doesn't prove claims. `stet prove deps` shows that they do.
 
 ## What's only tested
-- The encoders agree with that definition, and with a separate plain encoder, on generated fractions and at every width of a term up to 200 bits.
-- Keys decode exactly, on the same kinds of input and on fractions of a million bits.
-- Noncanonical keys are rejected. This is tried on every string of up to two bytes, and on generated keys with each bit flipped.
-- Bounds contain the original value at every cut of generated keys, and values just outside them have other prefixes.
-
-Where the encoders, the decoders and `bounds` have an index or a sum that isn't proved safe, it's checked at run time.
+- Bounds are as tight as possible, and `bounds` fails for bytes that no key starts with. Values just inside and outside the bounds are tried for every prefix of two bytes, and at every cut of generated keys. An interval that was too wide would pass the proofs.
+- Damaged bytes don't make a reader allocate for data that isn't there. `bounds` fills in at most `max_missing_bits` of a cut term, and never more than 2^24 bits (2 MiB). This is tried on headers that announce enormous terms.
+- src/format.stet is the format that's described at the top of fractionkey.stet, so stored keys keep their meaning. The encoders are compared with keys that were worked by hand, and with a separate plain encoder.
+- Which `BadKey` a failure gives, how values and failures print, and how short keys are.

@@ -33,8 +33,6 @@ import ./src/recurrence { Expansion }
 import ./src/spec/head as heads
 import ./src/spec/values
 
-pub type Value = format.Value
-
 pub type Fraction = fraction.Fraction
 pub type ZeroDenominator = fraction.ZeroDenominator
 
@@ -46,6 +44,9 @@ pub type Bound = interval.Bound
 // Why some bytes aren't a key: `truncated`, `trailing_bytes`, `no_terms`, `negative_zero`,
 // `last_term_is_one` or `bad_padding`.
 pub type BadKey = reader.BadKey
+
+// A fraction of any size, which only claims can use. `Fraction.value` gives one.
+pub type Value = format.Value
 
 pub data TooLarge {}
 

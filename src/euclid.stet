@@ -82,8 +82,8 @@ inline fn write_certain_terms(edit writer: Writer, edit out: List<u8>, rest: Tai
   first = write_round(edit writer, edit out, Batch.empty(), above[1], below[1])
   proof first_round_is_right(first.terms, above, below, exact, unit)
 
-  // This multiplies the error from the ignored bits by less than 2^31. The second round then drops
-  // at least 33 bits, so each of its words is less than 2 below the true value, or 1 above it.
+  // This multiplies the error from the ignored bits by less than 2^32. The second round then drops
+  // more than 32 bits, so each of its words is within 2 of the true value.
   first.remove_from(edit above, edit below)
   proof two_limbs(above, below)
   gap = above[1].leading_zeros()
@@ -107,8 +107,9 @@ inline fn write_certain_terms(edit writer: Writer, edit out: List<u8>, rest: Tai
 }
 
 // While remainders are at least this, a round's p + last_p is under 2^31. So the error in its words
-// moves a remainder, or its distance from the divisor, by less than 3 * 2^31. If both are at least
+// moves a remainder, or its distance from the divisor, by less than 2^33. If both are at least
 // this, the true remainder is strictly between 0 and the divisor, and the quotient is right.
+// `margin_suffices` proves that.
 const margin = u64(1) << 33
 
 // Writes the certain terms of an approximate ratio, and returns `earlier` with those added.
