@@ -2,6 +2,7 @@
 
 ## Open questions
 - SPEC.md doesn't say whether a separator has to be a key itself. Here it's the shortest string of bytes that divides two pages, so it's usually a truncated key, which has bounds but can't be decoded.
+- SPEC.md doesn't say what `bounds` does with a whole key that has more bytes after it, such as the separator between two rows with the same value. Here it fails with `trailing_bytes`. It could return the key's value instead, which would suit an index with ties, but would no longer catch stray bytes.
 - SPEC.md doesn't say how long a "long fraction" is. Here there's no limit on its size.
 - SPEC.md doesn't say how tight bounds have to be. Tight ones need the missing bits of the cut term to be filled in, and 21 damaged bytes can announce 2^56 of them. Here rule 7 wins: `bounds` never fills in more than 2^24 bits (2 MiB), whatever the caller asks for.
 

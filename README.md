@@ -32,6 +32,8 @@ examples/gear_index.stet is a small index with row numbers and pages. Build it w
 | `bounds(prefix)` | Returns the interval of values whose keys start with these bytes. It's wider if over 4,096 bits of one term are missing, a limit that `max_missing_bits` can raise as far as 2^24 |
 | `separator(left, right)` | Returns the shortest bytes `s` with `left < s <= right` |
 
+If the entries on both sides of a page break have the same value, their separator is that whole key and some of the columns after it. A search for the key alone then goes to the left page, and has to scan on for the rest of its rows. `bounds` rejects such a separator, so cut off the columns with `key_size` first.
+
 Use `compare` on Fractions that may not be in lowest terms, since `==` tells 1/2 from 2/4. Keys have no checksum, so a flipped bit can give another valid key.
 
 ## Speed

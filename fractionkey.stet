@@ -237,7 +237,10 @@ pub fn bounds(prefix: [u8], max_missing_bits: Size = 4096) -> Bounds fails BadKe
 
 // Returns the shortest bytes that are above `left`, the last key of one page, and no greater than
 // `right`, the first key of the next. A search goes left if its key is less than the separator.
-// It's a prefix of `right`, so `bounds` can read it. The keys may have other bytes after them.
+//
+// The keys may have other columns after them. If their values differ, the separator is a prefix of
+// the right key, so `bounds` can read it. If they're equal, it's that whole key and some of its
+// columns, which `bounds` rejects, so cut those off with `key_size` first.
 pub fn separator(left: [u8], right: [u8]) -> List<u8> fails OutOfOrder {
   claim never panics
   claim terminates

@@ -1,4 +1,4 @@
-import fractionkey { OutOfOrder, bounds, encode, encode_ints, separator }
+import fractionkey { BadKey, OutOfOrder, bounds, encode, encode_ints, key_size, separator }
 import random
 import ./samples
 
@@ -25,4 +25,16 @@ test "a separator's bounds contain the right value, and not the left" (seed: Int
     interval = bounds(separator(encode(values[i - 1]), encode(values[i])))
     expect interval.contains(values[i]) and not interval.contains(values[i - 1])
   }
+}
+
+test "rows with the same value are divided by their other columns" {
+  key = encode_ints(22, 7)
+  divider = separator(key + [0, 4, 9], encode_ints(44, 14) + [0, 6, 9])
+  expect divider == key + [0, 6]
+
+  // A search for the value alone goes to the page that has its first row.
+  expect key < divider
+
+  expect bounds(divider) fails BadKey.trailing_bytes
+  expect "{bounds(divider[..key_size(divider)])}" == "[22/7, 22/7]"
 }
