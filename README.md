@@ -56,12 +56,12 @@ These hold for the code that you call, and for fractions and bytes of any size. 
 - A key decodes to exactly its value, in lowest terms. `decode_ints` does that whenever both parts fit in Ints.
 - `decode` and `decode_ints` accept only what the encoders write, and `key_size` only bytes that start with that. So any other spelling of a value is rejected.
 - `bounds` accepts a key that's cut anywhere, and its interval contains the value, whatever `max_missing_bits` is.
-- A separator sends every search to the correct page.
+- A separator between two different values sends every search to the correct page, and has bounds that contain the value on its right. Columns after their keys change neither their order nor their separator.
 - No key starts with a byte below 0x08 or above 0xf7.
 - The encoders write the format that src/format.stet defines. `append` and `append_ints` keep what was in the buffer. The calls on Ints fail only for a denominator of 0, and then change nothing.
 - `key_size` finds the end of any key, whatever follows it. `decode_ints` fails with `BadKey` exactly when the bytes aren't a key. Neither allocates.
 - The bounds of a whole key are just its value.
-- `separator` succeeds exactly when `left < right`. Its result is a prefix of `right`, and no shorter bytes would do.
+- `separator` succeeds exactly when `left < right`. Its result is a prefix of `right` that's above `left`, and no shorter bytes would do.
 - `Fraction.compare` and `Bounds.contains` follow the numerical order.
 - No input makes any call in the table panic or loop forever. Every index and sum in the package is proved safe.
 

@@ -79,6 +79,47 @@ pub proof fn searches_find_their_page(left: Fraction, right: Fraction, sought: F
   keys_sort_by_value(right, sought)
 }
 
+// Whatever columns follow the keys of two different values, the entries sort by value, and have the
+// same separator as the keys alone. Its bounds contain the value on the right.
+pub proof fn columns_only_break_ties(
+  left: Fraction,
+  right: Fraction,
+  left_entry: [u8],
+  right_entry: [u8],
+) {
+  require left.compare(right) < 0
+  require left_entry.starts_with(encode(left)), right_entry.starts_with(encode(right))
+
+  claim left_entry < right_entry
+  claim separator(left_entry, right_entry) == separator(encode(left), encode(right))
+  claim bounds(separator(left_entry, right_entry)).contains(right)
+
+  keys_sort_by_value(left, right)
+
+  // Neither key is a prefix of the other, so the entries first differ inside both.
+  (low, high) = (encode(left), encode(right))
+  common = low.common_prefix(high).size
+  less_past(low, high, common)
+  prove common < min(low.size, high.size) and low[common] < high[common]
+  less_past(left_entry, right_entry, common)
+  separator_ends_at_the_difference(low, high, common)
+  separator_ends_at_the_difference(left_entry, right_entry, common)
+}
+
+proof fn separator_ends_at_the_difference(left: [u8], right: [u8], common: Size) {
+  require common < min(left.size, right.size), left[..common] == right[..common]
+  require left[common] < right[common]
+
+  claim separator(left, right) == right[..common + 1]
+
+  less_past(left, right, common)
+  less_past(left, right[..common + 1], common)
+  less_past(right, right[..common + 1], common + 1)
+  divider = separator(left, right)
+  prove divider.size <= common + 1
+  less_past(left, divider, min(common, divider.size))
+}
+
 // The first bytes below 0x08 and above 0xf7 are free for nulls and for the ends of a range.
 pub proof fn outer_bytes_are_free(value: Fraction) {
   claim encode(value).size > 0 and 0x08 <= encode(value)[0] <= 0xf7
