@@ -111,13 +111,6 @@ proof fn separator_ends_at_the_difference(left: [u8], right: [u8], common: Size)
   require left[common] < right[common]
 
   claim separator(left, right) == right[..common + 1]
-
-  less_past(left, right, common)
-  less_past(left, right[..common + 1], common)
-  less_past(right, right[..common + 1], common + 1)
-  divider = separator(left, right)
-  prove divider.size <= common + 1
-  less_past(left, divider, min(common, divider.size))
 }
 
 // The first bytes below 0x08 and above 0xf7 are free for nulls and for the ends of a range.
