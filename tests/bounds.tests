@@ -143,3 +143,20 @@ test "a raised limit gives tight bounds for a term that's wider than the default
   expect_tight(key[..10], bounds(key[..10], max_missing_bits: 1 << 56))
   expect bounds(key[..10]) != bounds(key[..10], max_missing_bits: 1 << 56)
 }
+
+test "the limit can be raised to exactly 2^24 bits" {
+  // Seven bytes hold the sign, the header and two digits, so the term starts with binary 100.
+  ceiling = 1 << 24
+  smallest = whole_number_with_term(4, ceiling)
+  tight = bounds(encode(smallest)[..7], max_missing_bits: ceiling)
+  expect tight.lower == :inclusive(smallest)
+  expect tight.upper == :exclusive(whole_number_with_term(5, ceiling))
+
+  one_more = encode(whole_number_with_term(4, ceiling + 1))
+  wide = bounds(one_more[..7], max_missing_bits: ceiling + 1)
+  expect wide == Bounds { lower: :inclusive(smallest), upper: :unbounded }
+}
+
+fn whole_number_with_term(leading: u64, zeros: Size) -> Fraction {
+  samples.value_of(false, [Nat.from_u64(leading).shl(zeros)])
+}
