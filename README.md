@@ -48,7 +48,9 @@ These are for random fractions on one core of a server, from bench/speed.stet an
 | 4,096 bits | 1.1 KB | 25 µs | 15 µs |
 | A million bits | 272 KB | 0.3 s | 0.25 s |
 
-For long keys, the time of `encode`, `decode` and `bounds` grows with the square of the size, so limit the size of any that you don't trust.
+For long keys, the time of `encode`, `decode` and `bounds` grows with the square of the size, so limit the size of any that you don't trust. A key of 1 MB can take 7 s to decode.
+
+Raising `max_missing_bits` has a cost too, since the bits that `bounds` fills in take part in all of its arithmetic. At 2^24, a prefix of 24 bytes can need 14 MB of memory, and one of 30 KB can take 2.5 s, where the default takes 10 ms.
 
 ## What's proved
 These hold for the code that you call, and for fractions and bytes of any size. proved.stet states the first six in terms of those calls alone.
