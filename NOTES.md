@@ -1,22 +1,22 @@
 # Notes
-
-## Open questions
-- SPEC.md doesn't say whether a separator has to be a key itself. Here it's the shortest string of bytes that divides two pages, so it's usually a truncated key, which has bounds but can't be decoded.
-- SPEC.md doesn't say what `bounds` does with a whole key that has more bytes after it, such as the separator between two rows with the same value. Here it fails with `trailing_bytes`. It could return the key's value instead, which would suit an index with ties, but would no longer catch stray bytes.
-- SPEC.md doesn't say how long a "long fraction" is. Here there's no limit on its size.
-- SPEC.md doesn't say how tight bounds have to be. Tight ones need the missing bits of the cut term to be filled in, and 21 damaged bytes can announce 2^56 of them. Here rule 7 wins: `bounds` never fills in more than 2^24 bits (2 MiB), whatever the caller asks for.
+An *entry* is a key with any bytes after it, or none.
 
 ## Rules that must always hold
 1. Comparing two keys as bytes gives the order of their values, including negative values and whole numbers.
 2. Equal fractions have the same key, however they were written.
 3. A key decodes to exactly the value that it was made from.
-4. A value has only one key: any other spelling of it is rejected.
-5. The bounds from a truncated key contain the original value, wherever the key was cut.
+4. A value has only one key: any other spelling of it is rejected, whatever follows it. `decode` and `decode_ints` accept only that key, with nothing after it.
+5. Wherever an entry is cut, in its key or after it, `bounds` succeeds and contains the key's value.
 6. A separator never sends a search to the wrong page.
-7. Damaged bytes never crash a reader, or make it allocate for data that isn't there, beyond the limited number of bits that `bounds` fills in.
+7. Damaged bytes never crash a reader, or make it allocate for data that isn't there, beyond the bits that `bounds` fills in, which are never more than 2^24 (2 MiB).
+8. The separator of any two entries in order, tied or not, has bounds that contain the value of the one on the right.
 
 ## Other rules
 - A denominator may be negative, and the decoded fraction then has the sign on its numerator.
-- `bounds` of no bytes is all values, and of a whole key is just that value. It fails for bytes that no key starts with, including a key that has more columns after it.
+- There's no limit on a fraction's size. README.md's warning about the time for long keys is enough.
+- A separator needn't be a key. It's the shortest bytes that divide the pages.
+- `bounds` of no bytes is all values. Of bytes that start with a whole key, it's just that key's value, inclusive at both ends, whatever follows and whatever `max_missing_bits` is. What follows costs no time or memory.
+- `bounds` fails only for bytes that no entry starts with, and never with `trailing_bytes`. `decode` and `decode_ints` are the way to catch stray bytes.
 - `bounds` is as tight as possible, unless it would have to fill in more than 4,096 missing bits of one term. Then it's wider, and still contains the value. A caller can change that limit with `max_missing_bits`, and any value above 2^24 counts as 2^24.
+- Tests are enough for tight bounds, for the bytes that `bounds` refuses, and for which `BadKey` is given.
 - No key starts with a byte below 0x08 or above 0xf7, so an index can use those for nulls or for the ends of a range.
