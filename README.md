@@ -23,16 +23,18 @@ fn main() {
 
 examples/gear_index.stet is a small index with row numbers and pages. Build it with `stet build examples/gear_index.stet -o tmp/gears`, and run tmp/gears.
 
+An *entry* is a key with any bytes after it, such as a row number, or with none.
+
 | Call | What it does |
 |-|-|
 | `encode(fraction)`, `encode_ints(n, d)` | Makes a key. The fraction needn't be in lowest terms |
 | `append`, `append_ints` | The same, onto the end of your own buffer |
-| `decode(key)`, `decode_ints(key)` | Returns the value in lowest terms. Anything that the encoder wouldn't write fails with `BadKey`, and `decode_ints` fails with `TooLarge` if a part doesn't fit |
+| `decode(key)`, `decode_ints(key)` | Returns the value in lowest terms. Anything that the encoder wouldn't write fails with `BadKey`, including stray bytes after a key, and `decode_ints` fails with `TooLarge` if a part doesn't fit |
 | `key_size(bytes)` | Checks the key at the start of `bytes`, and says where it ends. No key is a prefix of another, so you can put more columns after one |
-| `bounds(prefix)` | Returns the interval of values whose keys start with these bytes. It's wider if over 4,096 bits of one term are missing, a limit that `max_missing_bits` can raise as far as 2^24 |
+| `bounds(prefix)` | Returns the interval of values whose entries can start with these bytes, which is just one value if they start with a whole key. It's wider if over 4,096 bits of one term are missing, a limit that `max_missing_bits` can raise as far as 2^24 |
 | `separator(left, right)` | Returns the shortest bytes `s` with `left < s <= right` |
 
-If the entries on both sides of a page break have the same value, their separator is that whole key and some of the columns after it. A search for the key alone then goes to the left page, and has to scan on for the rest of its rows. `bounds` rejects such a separator, so cut off the columns with `key_size` first.
+`bounds` can read an entry that's cut anywhere, and so the separator of any two entries. If those on both sides of a page break have the same value, their separator's bounds are just that value. A search for the key alone then goes to the left page, and has to scan on for the rest of its rows.
 
 Use `compare` on Fractions that may not be in lowest terms, since `==` tells 1/2 from 2/4. Keys have no checksum, so a flipped bit can give another valid key.
 
@@ -73,7 +75,7 @@ The proofs stop at these points:
 - `stet add` says that 4 loops may not terminate, because it doesn't prove claims. `stet prove deps` shows that they do.
 
 ## What's only tested
-- Bounds are as tight as possible, and `bounds` fails for bytes that no key starts with. Values just inside and outside the bounds are tried for every prefix of two bytes, and at every cut of generated keys. An interval that was too wide would pass the proofs.
+- Bounds are as tight as possible, and `bounds` fails for bytes that no entry starts with. Values just inside and outside the bounds are tried for every prefix of two bytes, and at every cut of generated keys. An interval that was too wide would pass the proofs.
 - Damaged bytes don't make a reader allocate for data that isn't there. `bounds` fills in at most `max_missing_bits` of a cut term, and never more than 2^24 bits (2 MiB). This is tried on headers that announce enormous terms.
 - src/format.stet is the format that's described at the top of fractionkey.stet, so stored keys keep their meaning. The encoders are compared with keys that were worked by hand, and with a separate plain encoder.
 - Which `BadKey` a failure gives, how values and failures print, and how short keys are.

@@ -16,7 +16,8 @@
 // bits of every other term are inverted, starting from the second if x is 0 or more, and from the
 // first if it's negative. The end counts as a term for this.
 //
-// No key is a prefix of another, so two keys differ before either one's padding.
+// No key is a prefix of another, so two keys differ before either one's padding. An *entry* is a
+// key with any bytes after it, such as a row number, or with none.
 
 pub module
 
@@ -202,8 +203,9 @@ pub fn key_size(bytes: [u8]) -> Size fails BadKey {
 // The most bits that `bounds` fills in, whatever limit it's given. A term of this size takes 2 MiB.
 pub const missing_bits_ceiling = 1 << 24
 
-// Returns an interval that contains every value whose key starts with `prefix`. It fails if no key
-// does. A whole key gives just its own value, and no bytes give all values.
+// Returns an interval that contains every value with an entry that starts with `prefix`. It fails
+// if no entry does, and never with `trailing_bytes`. No bytes give all values. A whole key gives
+// just its own value, and whatever follows it costs no time or memory.
 //
 // The interval contains no other value, with one exception. A few bytes can announce a term that
 // would fill memory, so a bound that would need more than `max_missing_bits` of the cut term to be
@@ -212,14 +214,18 @@ pub fn bounds(prefix: [u8], max_missing_bits: Size = 4096) -> Bounds fails BadKe
   claim never panics except ["deep recursion"]
   claim terminates
   claim every value: Value {
-    if value.key().starts_with(prefix) { succeeds and result.holds(value) }
+    if value.key().starts_with(prefix) or prefix.starts_with(value.key()) {
+      succeeds and result.holds(value)
+    }
   }
 
-  claim if is_key(prefix) {
-    succeeds
-      and result.lower is :inclusive(only)
-      and only.value().key() == prefix
-      and result.upper == result.lower
+  claim every value: Value {
+    if prefix.starts_with(value.key()) {
+      succeeds
+        and result.lower is :inclusive(only)
+        and only.value().key() == value.key()
+        and result.upper == result.lower
+    }
   }
 
   proof values.failures_rule_out_values(prefix)
@@ -230,17 +236,15 @@ pub fn bounds(prefix: [u8], max_missing_bits: Size = 4096) -> Bounds fails BadKe
   }
 
   proof values.key_settles_the_value(prefix, terms.head)
-  if terms.bytes_read() < prefix.size { fail BadKey.trailing_bytes }
   value = known.value()
   Bounds { lower: :inclusive(value), upper: :inclusive(value) }
 }
 
-// Returns the shortest bytes that are above `left`, the last key of one page, and no greater than
-// `right`, the first key of the next. A search goes left if its key is less than the separator.
+// Returns the shortest bytes that are above `left`, the last entry of one page, and no greater than
+// `right`, the first entry of the next. A search goes left if its key is less than the separator.
 //
-// The keys may have other columns after them. If their values differ, the separator is a prefix of
-// the right key, so `bounds` can read it. If they're equal, it's that whole key and some of its
-// columns, which `bounds` rejects, so cut those off with `key_size` first.
+// The separator needn't be a key. It's a prefix of `right`, so its bounds contain that entry's
+// value.
 pub fn separator(left: [u8], right: [u8]) -> List<u8> fails OutOfOrder {
   claim never panics
   claim terminates

@@ -13,12 +13,11 @@ test "bounds narrow with each byte, worked by hand" {
     == ["(-inf, inf)", "[3, 13/4]", "[355/113, 22/7)", "[355/113, 1442/459]", "[355/113, 355/113]"]
 }
 
-test "bytes that no key starts with have no bounds" {
+test "bytes that no entry starts with have no bounds" {
   expect bounds([each(u8(0x00), u8(0xff))]) fails BadKey.no_terms
   expect bounds(plain.bytes("0 1 1111")) fails BadKey.negative_zero
   expect bounds(plain.bytes("1 0 1 1111")) fails BadKey.last_term_is_one
   expect bounds(plain.bytes("1 0 0000 10")) fails BadKey.bad_padding
-  expect bounds(encode_ints(1, 3) + [0]) fails BadKey.trailing_bytes
 }
 
 test "bytes that start below 0x08 or above 0xf7 aren't part of any key" {
@@ -27,19 +26,20 @@ test "bytes that start below 0x08 or above 0xf7 aren't part of any key" {
   expect bounds([first, 0x55]) fails BadKey.no_terms
 }
 
-test "a small fraction is within bounds exactly when its key has the prefix" {
+test "a small fraction is within bounds exactly when one of its entries has the prefix" {
   var values = List<(Fraction, List<u8>)>(), prefixes = Set<List<u8>>()
   for n in -17..=17 {
     for d in 1..=17 {
       key = encode_ints(n, d)
       for size in 0..=key.size { prefixes.add(key[..size]) }
+      prefixes.add(key + [u8.wrap(n * d)])
       values.push((Fraction.from_ints(n, d), key))
     }
   }
 
   for prefix in prefixes {
     interval = bounds(prefix)
-    for (value, key) in values { expect interval.contains(value) == key.starts_with(prefix) }
+    for (value, key) in values { expect interval.contains(value) == fits(prefix, key) }
   }
 }
 
@@ -66,6 +66,9 @@ test "every prefix of two bytes has tight bounds, or is rejected" {
   expect accepted > 30_000
 }
 
+// Whether some entry with this key starts with `prefix`.
+fn fits(prefix: [u8], key: [u8]) -> Bool { key.starts_with(prefix) or prefix.starts_with(key) }
+
 // Checks each end of an interval against the keys of values at it, just inside it and just outside.
 fn expect_tight(prefix: [u8], interval: Bounds) {
   expect_edge(prefix, interval.lower, inward: 1)
@@ -80,9 +83,9 @@ fn expect_edge(prefix: [u8], bound: Bound, inward: Int) {
     }
     :inclusive(limit) | :exclusive(limit) => {
       key = encode(limit)
-      expect key.starts_with(prefix) == (bound is :inclusive(_))
-      expect encode(nudged(limit, inward)).starts_with(prefix) == (key != prefix)
-      expect not encode(nudged(limit, -inward)).starts_with(prefix)
+      expect fits(prefix, key) == (bound is :inclusive(_))
+      expect fits(prefix, encode(nudged(limit, inward))) == not prefix.starts_with(key)
+      expect not fits(prefix, encode(nudged(limit, -inward)))
     }
   }
 }

@@ -1,4 +1,4 @@
-import fractionkey { BadKey, OutOfOrder, bounds, encode, encode_ints, key_size, separator }
+import fractionkey { Fraction, OutOfOrder, bounds, encode, encode_ints, separator }
 import random
 import ./samples
 
@@ -30,11 +30,28 @@ test "a separator's bounds contain the right value, and not the left" (seed: Int
 test "rows with the same value are divided by their other columns" {
   key = encode_ints(22, 7)
   divider = separator(key + [0, 4, 9], encode_ints(44, 14) + [0, 6, 9])
-  expect divider == key + [0, 6]
+  expect key == [0xe0, 0x9e] and divider == key + [0, 6]
 
   // A search for the value alone goes to the page that has its first row.
   expect key < divider
 
-  expect bounds(divider) fails BadKey.trailing_bytes
-  expect "{bounds(divider[..key_size(divider)])}" == "[22/7, 22/7]"
+  expect "{bounds(divider)}" == "[22/7, 22/7]"
+}
+
+test "the bounds of two entries' separator contain the right value, tied or not" (seed: Int) {
+  var rng = random.new(seed)
+  values = List.filled_by(4, _ => samples.fraction(edit rng, 9))
+  var entries = Map<List<u8>, Fraction>()
+  for value in values {
+    for size in 0..4 { entries[encode(value) + rng.bytes(size)] = value }
+  }
+
+  for left, left_value in entries {
+    for right, right_value in entries {
+      if left >= right { continue }
+      interval = bounds(separator(left, right))
+      expect interval.contains(right_value)
+      expect interval.contains(left_value) == (left_value == right_value)
+    }
+  }
 }
