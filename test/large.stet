@@ -35,6 +35,8 @@ fn exercise(name: Str, value: Fraction) {
     check(fractionkey.bounds(key[..size]).contains(value), "bounds contain the value")
   }
 
+  check(fractionkey.bounds(key + [7]).lower == :inclusive(decoded), "an entry has its key's bounds")
+
   next = fractionkey.encode(Fraction { ..value, numerator: value.numerator.add_int(1) })
   divider = fractionkey.separator(key, next)
   check(key < divider and divider <= next, "a separator is between its keys")

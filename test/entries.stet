@@ -1,0 +1,44 @@
+// Finds the bounds of the entries and separators of a large index, and of one very long entry.
+
+import fractionkey { Fraction, bounds, encode_ints, separator }
+import random
+
+// With so few ratios, nearly every page break falls between two rows that have the same one.
+fn index_with_ties() {
+  var rng = random.new(1)
+  var rows = List.filled_by(100_000, row => {
+    (driven, driving) = (rng.between(10, 100), rng.between(10, 100))
+    var entry = encode_ints(driven, driving)
+    entry.put_be64(u64(row))
+    (entry, driven, driving)
+  })
+
+  rows.sort()
+  for i, (entry, driven, driving) in rows {
+    value = Fraction.from_ints(driven, driving)
+    if not bounds(entry[..8]).contains(value) { panic("a cut entry's bounds miss its value") }
+    if i > 0 and i % 100 == 0 and not bounds(separator(rows[i - 1].0, entry)).contains(value) {
+      panic("a separator's bounds miss the value on its right")
+    }
+  }
+}
+
+// These calls take well under a second in all. If each read or copied the columns, that would come
+// to 6.4 TB.
+fn skip_long_columns() {
+  entry = encode_ints(22, 7) + List.filled(64_000_000, u8(0xff))
+  value = Fraction.from_ints(22, 7)
+  start = Clock.monotonic()
+  for cut in 0..100_000 {
+    interval = bounds(entry[..entry.size - cut])
+    if not interval.contains(value) { panic("a long entry's bounds miss its value") }
+    if Clock.monotonic() - start > 20s { panic("the bytes after a key cost time") }
+  }
+
+  Console.print("100,000 bounds of a 64 MB entry took {Clock.monotonic() - start}")
+}
+
+fn main() {
+  index_with_ties()
+  skip_long_columns()
+}
