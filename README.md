@@ -59,12 +59,11 @@ These hold for the code that you call, and for fractions and bytes of any size. 
 - Comparing two keys as bytes gives the order of their values. Equal fractions have the same key, and no key is a prefix of another. Ints have the same key as their `Fraction`.
 - A key decodes to exactly its value, in lowest terms. `decode_ints` does that whenever both parts fit in Ints.
 - `decode` and `decode_ints` accept only what the encoders write, and `key_size` only bytes that start with that. So any other spelling of a value is rejected.
-- `bounds` accepts a key that's cut anywhere, and its interval contains the value, whatever `max_missing_bits` is.
-- A separator between two different values sends every search to the correct page, and has bounds that contain the value on its right. Columns after their keys change neither their order nor their separator.
+- `bounds` accepts an entry that's cut anywhere, in its key or after it, and its interval contains the key's value. If the key is whole, the interval is just that value. Both hold whatever `max_missing_bits` is.
+- The separator of any two entries in order, tied or not, has bounds that contain the value on its right. One between two different values sends every search to the correct page, and columns after their keys change neither their order nor their separator.
 - No key starts with a byte below 0x08 or above 0xf7.
 - The encoders write the format that src/format.stet defines. `append` and `append_ints` keep what was in the buffer. The calls on Ints fail only for a denominator of 0, and then change nothing.
 - `key_size` finds the end of any key, whatever follows it. `decode_ints` fails with `BadKey` exactly when the bytes aren't a key. Neither allocates.
-- The bounds of a whole key are just its value.
 - `separator` succeeds exactly when `left < right`. Its result is a prefix of `right` that's above `left`, and no shorter bytes would do.
 - `Fraction.compare` and `Bounds.contains` follow the numerical order.
 - No input makes any call in the table panic or loop forever. Every index and sum in the package is proved safe.
@@ -78,4 +77,5 @@ The proofs stop at these points:
 - Bounds are as tight as possible, and `bounds` fails for bytes that no entry starts with. Values just inside and outside the bounds are tried for every prefix of two bytes, and at every cut of generated keys. An interval that was too wide would pass the proofs.
 - Damaged bytes don't make a reader allocate for data that isn't there. `bounds` fills in at most `max_missing_bits` of a cut term, and never more than 2^24 bits (2 MiB). This is tried on headers that announce enormous terms.
 - src/format.stet is the format that's described at the top of fractionkey.stet, so stored keys keep their meaning. The encoders are compared with keys that were worked by hand, and with a separate plain encoder.
-- Which `BadKey` a failure gives, how values and failures print, and how short keys are.
+- The bytes after a key cost `bounds` no time. This is tried on an entry of 64 MB.
+- Which `BadKey` a failure gives, including that `bounds` never gives `trailing_bytes`. Also how values and failures print, and how short keys are.

@@ -57,11 +57,43 @@ pub proof fn other_spellings_are_rejected(bytes: [u8]) {
   claim if key_size(bytes) returns size { decode(bytes[..size]) succeeds }
 }
 
-// The bounds from a truncated key contain its value, wherever it was cut and whatever the limit is.
-pub proof fn bounds_contain_the_value(value: Fraction, size: Size, max_missing_bits: Size) {
-  claim if size <= encode(value).size {
-    bounds(encode(value)[..size], max_missing_bits).contains(value)
-  }
+// Wherever an entry is cut, in its key or after it, and whatever the limit is, its bounds contain
+// the key's value.
+pub proof fn bounds_contain_the_value(
+  value: Fraction,
+  entry: [u8],
+  size: Size,
+  max_missing_bits: Size,
+) {
+  require entry.starts_with(encode(value)), size <= entry.size
+
+  claim bounds(entry[..size], max_missing_bits).contains(value)
+}
+
+// An entry whose key is whole has just that value at both ends of its bounds, whatever the limit
+// is.
+pub proof fn whole_keys_give_one_value(value: Fraction, entry: [u8], max_missing_bits: Size) {
+  require entry.starts_with(encode(value))
+
+  spec interval = bounds(entry, max_missing_bits)
+
+  claim interval.lower is :inclusive(only) and only.compare(value) == 0
+  claim interval.upper == interval.lower
+
+  if interval.lower is :inclusive(only) { keys_sort_by_value(only, value) }
+}
+
+// The separator of any two entries in order, tied or not, has bounds that contain the value on the
+// right. The bytes on the left can be anything.
+pub proof fn separators_have_bounds(
+  right: Fraction,
+  left_entry: [u8],
+  right_entry: [u8],
+  max_missing_bits: Size,
+) {
+  require left_entry < right_entry, right_entry.starts_with(encode(right))
+
+  claim bounds(separator(left_entry, right_entry), max_missing_bits).contains(right)
 }
 
 // A search for a value at or below one page's last goes left, and one for a value at or above the
@@ -80,7 +112,7 @@ pub proof fn searches_find_their_page(left: Fraction, right: Fraction, sought: F
 }
 
 // Whatever columns follow the keys of two different values, the entries sort by value, and have the
-// same separator as the keys alone. Its bounds contain the value on the right.
+// same separator as the keys alone.
 pub proof fn columns_only_break_ties(
   left: Fraction,
   right: Fraction,
@@ -92,7 +124,6 @@ pub proof fn columns_only_break_ties(
 
   claim left_entry < right_entry
   claim separator(left_entry, right_entry) == separator(encode(left), encode(right))
-  claim bounds(separator(left_entry, right_entry)).contains(right)
 
   keys_sort_by_value(left, right)
 
