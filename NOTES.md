@@ -1,5 +1,5 @@
 # Notes
-An *entry* is a key with any bytes after it, or none.
+An *entry* is a key with any bytes after it, or none. In an index, it may have other columns before the key too, which are its *leading bytes*.
 
 ## Rules that must always hold
 1. Comparing two keys as bytes gives the order of their values, including negative values and whole numbers.
@@ -10,6 +10,8 @@ An *entry* is a key with any bytes after it, or none.
 6. A separator never sends a search to the wrong page.
 7. Damaged bytes never crash a reader, or make it allocate for data that isn't there, beyond the bits that `bounds` fills in, which are never more than 2^24 (2 MiB).
 8. The separator of any two entries in order, tied or not, has bounds that contain the value of the one on the right.
+9. A scan finds exactly the entries that have its leading bytes and a value that it asked for, whatever follows their keys.
+10. In every kind of column, byte order is the column's order, each value and null has one key that reads back exactly, and rules 5 to 8 hold.
 
 ## Other rules
 - A denominator may be negative, and the decoded fraction then has the sign on its numerator.
@@ -19,4 +21,11 @@ An *entry* is a key with any bytes after it, or none.
 - `bounds` fails only for bytes that no entry starts with, and never with `trailing_bytes`. `decode` and `decode_ints` are the way to catch stray bytes.
 - `bounds` is as tight as possible, unless it would have to fill in more than 4,096 missing bits of one term. Then it's wider, and still contains the value. A caller can change that limit with `max_missing_bits`, and any value above 2^24 counts as 2^24.
 - Tests are enough for tight bounds, for the bytes that `bounds` refuses, and for which `BadKey` is given.
-- No key starts with a byte below 0x08 or above 0xf7, so an index can use those for nulls or for the ends of a range.
+- No key starts with a byte below 0x08 or above 0xf7, apart from a column's null.
+- A column is ascending or descending, and its nulls come first or last in the index. The default is ascending, with nulls first.
+- An ascending column has the keys that `encode` makes. A descending one has those with every bit inverted, padding included. Null is the byte 01 where nulls come first and fe where they come last, in either direction.
+- Reading a column gives its value in lowest terms, or null, and its key's size. What follows the key costs no time or memory, and the form for Ints doesn't allocate.
+- A cut or noncanonical key in a column fails for the same reason as its ascending form. Any first byte below 0x08 or above 0xf7, other than the column's own null, fails with `no_terms`.
+- A column's bounds are in true values, lower end first. They're the interval that the ascending key gives when it's cut to the same size, with the same `max_missing_bits`. For the column's null they're null alone, and for no bytes they're any value or null.
+- A scan's interval is in true values, whatever the direction, and its fractions needn't be in lowest terms. It never finds a null, even if it's unbounded. The nulls have a scan of their own.
+- A scan's start is never above its end. They're equal exactly when the interval holds no value, which isn't a failure. Their exact bytes aren't promised.
