@@ -34,6 +34,8 @@ import ./src/recurrence { Expansion }
 import ./src/spec/head as heads
 import ./src/spec/values
 
+part columns
+
 pub type Fraction = fraction.Fraction
 pub type ZeroDenominator = fraction.ZeroDenominator
 
