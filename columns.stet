@@ -37,6 +37,31 @@ pub fn Column.append_ints(self, edit out: List<u8>, numerator: Int, denominator:
 
 pub fn Column.append_null(self, edit out: List<u8>) { out.push(@null_byte()) }
 
+// Returns the value of the key that `bytes` starts with, in lowest terms, or none for null. With it
+// comes the key's size, which is where the next column starts. Whatever follows the key costs no
+// time or memory.
+pub fn Column.read(self, bytes: [u8]) -> (Fraction?, Size) fails BadKey {
+  if @starts_with_null(bytes) { return (none, 1) }
+  var terms = Reader.open(bytes, @is_descending()) else fail BadKey.truncated
+  expansion = Expansion.read(edit terms)
+  if not expansion.is_complete { fail BadKey.truncated }
+  (expansion.value(), terms.bytes_read())
+}
+
+// Like `read`, but returns a numerator and a denominator as `decode_ints` does, and doesn't
+// allocate.
+pub fn Column.read_ints(self, bytes: [u8]) -> ((Int, Int)?, Size) fails BadKey | TooLarge {
+  if @starts_with_null(bytes) { return (none, 1) }
+  var terms = Reader.open(bytes, @is_descending()) else fail BadKey.truncated
+  words = recurrence.read_words(edit terms)
+
+  // A key that's too large was only read in part, and a fault in the rest comes first.
+  size = if words is none { checked_size(bytes, @is_descending()) } else { terms.bytes_read() }
+  (signed_ints(terms.is_negative, words), size)
+}
+
+fn Column.starts_with_null(self, bytes: [u8]) -> Bool { bytes.first() == @null_byte() }
+
 fn invert_from(edit bytes: List<u8>, start: Size) {
   for i in start..bytes.size { bytes[i] = ~bytes[i] }
 }

@@ -31,6 +31,7 @@ import ./src/fraction
 import ./src/interval
 import ./src/reader { Reader }
 import ./src/recurrence { Expansion }
+import ./src/spec/bits { oriented }
 import ./src/spec/head as heads
 import ./src/spec/values
 
@@ -168,9 +169,12 @@ pub fn decode_ints(key: [u8]) -> (Int, Int) fails BadKey | TooLarge {
   size = if words is none { key_size(key) } else { terms.bytes_read() }
   if size < key.size { fail BadKey.trailing_bytes }
 
+  signed_ints(terms.is_negative, words)
+}
+
+inline fn signed_ints(is_negative: Bool, words: (u64, u64)?) -> (Int, Int) fails TooLarge {
   (above, below) = words else fail TooLarge {}
-  numerator = Int.of(if terms.is_negative { -i128(above) } else { i128(above) })
-    else fail TooLarge {}
+  numerator = Int.of(if is_negative { -i128(above) } else { i128(above) }) else fail TooLarge {}
   denominator = Int.of(below) else fail TooLarge {}
   (numerator, denominator)
 }
@@ -186,8 +190,19 @@ pub fn key_size(bytes: [u8]) -> Size fails BadKey {
     if bytes.starts_with(value.key()) { succeeds and result == value.key().size }
   }
 
+  checked_size(bytes, is_descending: false)
+}
+
+inline fn checked_size(stored: [u8], is_descending: Bool) -> Size fails BadKey {
+  spec bytes = oriented(is_descending, stored)
+
+  claim if succeeds { result <= bytes.size and is_key(bytes[..result]) }
+  claim every value: Value {
+    if bytes.starts_with(value.key()) { succeeds and result == value.key().size }
+  }
+
   proof values.failures_rule_out_values(bytes)
-  var terms = Reader.open(bytes) else fail BadKey.truncated
+  var terms = Reader.open(stored, is_descending) else fail BadKey.truncated
   loop {
     decreases terms.bits_left()
 

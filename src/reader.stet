@@ -1,11 +1,14 @@
 // Reads the terms of a key, and rejects any spelling that the encoder wouldn't write.
+//
+// A descending key is read where it lies. Every other term is inverted anyway, so inverting the
+// whole key only changes its sign bit, which terms those are, and its padding.
 
 must not panic
 
 import big { Nat }
 import ./format { Value }
 import ./header
-import ./spec/bits as strings { begins, bit_at, flipped, number, unpacked, word_bits }
+import ./spec/bits as strings { begins, bit_at, flipped, number, oriented, unpacked, word_bits }
 import ./spec/head as heads { Head }
 import ./spec/reading { bits_after, fits_no_key, has_head, holds_no_key, is_cut }
 import ./spec/values
@@ -141,7 +144,8 @@ fn short_term_at(index: Size) -> ShortTerm {
 type BitCount = Int where 0 <= it <= 1 << 59
 
 pub type Reader {
-  pub readonly bytes: [u8],
+  stored: [u8],
+  is_descending: Bool,
   pub readonly is_negative: Bool,
 
   // How many bits have been read.
@@ -151,15 +155,19 @@ pub type Reader {
   window: u64 = 0,
   window_size: u8 = 0,
 
-  // All ones if the next term is inverted, and otherwise 0.
+  // All ones if the next term is stored inverted, and otherwise 0.
   inversion: u64,
   is_last_term_one: Bool = false,
 
+  // What's stored, as an ascending column would have it. Claims are about these bytes.
+  pub readonly bytes: ProofOnly<List<u8>>,
+
   // The sign and the terms that have been read.
   pub readonly head: ProofOnly<Head>,
-} where window_size < 64, at + window_size <= 8 * bytes.size
-  claim every i in 0..@window_size { word_bits(@window)[i] == bit_at(@bytes, @at + i) }
-  claim @inversion == if @head.is_inverted() { u64.max_value() } else { 0 }
+} where window_size < 64, at + window_size <= 8 * stored.size
+  claim @bytes == oriented(@is_descending, @stored)
+  claim every i in 0..@window_size { word_bits(@window)[i] == bit_at(@stored, @at + i) }
+  claim @inversion == if @head.is_inverted() != @is_descending { u64.max_value() } else { 0 }
   claim @is_negative == @head.is_negative
   claim @is_last_term_one == (@head.terms.last() == 1)
 
@@ -181,7 +189,7 @@ spec fn Reader.has_read(self, item: Item, earlier: Head) -> Bool {
   match item {
     :word(term) => term >= 1 and @is_at_term() and @head == earlier.with_term(term)
     :long(digits) => {
-      term = number(digits.bits(@bytes))
+      term = number(digits.bits(@stored))
       term > u64.max_value() and @is_at_term() and @head == earlier.with_term(term)
     }
     :end => @is_at_end() and @head == earlier
@@ -190,20 +198,24 @@ spec fn Reader.has_read(self, item: Item, earlier: Head) -> Bool {
 }
 
 // Reads the sign, or returns none if there are no bytes.
-pub inline fn Reader.open(bytes: [u8]) -> Reader? {
-  claim (result is none) == (bytes.size == 0)
+pub inline fn Reader.open(stored: [u8], is_descending: Bool = false) -> Reader? {
+  spec bytes = oriented(is_descending, stored)
+
+  claim (result is none) == (stored.size == 0)
   claim if result is none { holds_no_key(bytes) }
   claim if result is some(reader) {
     reader.bytes == bytes and reader.is_at_term() and reader.head.terms == []
   }
 
-  is_negative = try bytes.first() < 0x80
-  inversion = if is_negative { u64.max_value() } else { u64(0) }
+  is_inverted = try stored.first() < 0x80
+  is_negative = is_inverted != is_descending
   var reader = Reader {
-    bytes,
+    stored,
+    is_descending,
     is_negative,
     at: 0,
-    inversion,
+    inversion: if is_inverted { u64.max_value() } else { u64(0) },
+    bytes: proof_only(bytes),
     head: proof_only(Head { is_negative, terms: [] }),
   }
 
@@ -214,7 +226,7 @@ pub inline fn Reader.open(bytes: [u8]) -> Reader? {
 // How many bytes have been read, which is the key's size once its end has been.
 pub fn Reader.bytes_read(self) -> Size { (@at + 7) / 8 }
 
-pub fn Reader.bits_left(self) -> BitCount { 8 * @bytes.size - @at }
+pub fn Reader.bits_left(self) -> BitCount { 8 * @stored.size - @at }
 
 pub inline fn Reader.next(edit self) -> Item fails BadKey {
   proved require @is_at_term()
@@ -235,21 +247,21 @@ pub inline fn Reader.next(edit self) -> Item fails BadKey {
 
 // Returns the number that has a leading 1 and then these digits.
 pub fn Reader.load(self, digits: Digits) -> Nat {
-  claim result.value() == number(digits.bits(@bytes))
+  claim result.value() == number(digits.bits(@stored))
 
-  spec bits = digits.bits(@bytes)
+  spec bits = digits.bits(@stored)
   var limbs = List<u64>()
   limbs.reserve(digits.count / 64 + 1)
   for i in 0..digits.count / 64 {
     invariant limbs.size == i and are_last_bits(limbs, bits)
 
     offset = digits.count - 64 * (i + 1)
-    word = bits_at(@bytes, digits.start + offset)
+    word = bits_at(@stored, digits.start + offset)
     proof inverting_a_word(word, digits.inversion)
     limbs.push(word ^ digits.inversion)
   }
 
-  first = bits_at(@bytes, digits.start)
+  first = bits_at(@stored, digits.start)
   top = after_one(first ^ digits.inversion, digits.count % 64)
   proof limbs_have_the_digits(limbs, top, bits)
 
@@ -274,15 +286,15 @@ pub fn Reader.cut_term(self) -> CutTerm {
   var fewest_digits = 1 << max_width_digits
   if narrowest is :term(size, digits) {
     fewest_digits = digits
-    present.start = min(@at + size, 8 * @bytes.size)
-    present.count = 8 * @bytes.size - present.start
+    present.start = min(@at + size, 8 * @stored.size)
+    present.count = 8 * @stored.size - present.start
   }
 
   proof {
     // The position says whether this is the first term.
     position_counts_terms(@head)
     some_digits_are_missing(bits_after(@bytes, @head), narrowest, widest)
-    prove present.bits(@bytes) == digits_present(bits_after(@bytes, @head), narrowest)
+    prove present.bits(@stored) == digits_present(bits_after(@bytes, @head), narrowest)
   }
 
   cut = CutTerm {
@@ -290,7 +302,7 @@ pub fn Reader.cut_term(self) -> CutTerm {
     fewest_missing: fewest_digits - present.count,
     most_missing: if widest is :term(_, digits) { digits - present.count } else { none },
     is_first: @at == 1,
-    is_inverted: @inversion != 0,
+    is_inverted: (@inversion != 0) != @is_descending,
     can_be_end: widest is :end and @end_refusal() is none,
     can_end_with_one: @at == 1 and not @is_negative,
   }
@@ -332,7 +344,7 @@ inline fn Reader.next_from_bytes(edit self) -> Item fails BadKey {
   match found {
     :term(size, count) if size + count <= left => {
       digits = Digits { start: @at + size, count, inversion: @inversion }
-      spec term = number(digits.bits(@bytes))
+      spec term = number(digits.bits(@stored))
       proof term_is_next(self, size, digits)
       item: Item = if count < 64 {
         word = after_one(@peek(size, filler: @inversion), count)
@@ -351,7 +363,8 @@ inline fn Reader.next_from_bytes(edit self) -> Item fails BadKey {
       if @end_refusal() is some(reason) { fail reason }
       @move_to(@at + header.end_mark.size)
       proof padding_is_leading_zeros(self)
-      if @window.leading_zeros() < 8 * @bytes_read() - @at { fail :bad_padding }
+      padding = if @is_descending { ~@window } else { @window }
+      if padding.leading_zeros() < 8 * @bytes_read() - @at { fail :bad_padding }
       :end
     }
     else => {
@@ -399,12 +412,12 @@ inline fn Reader.passed_term(edit self, is_one: Bool, head: ProofOnly<Head>) {
 }
 
 inline fn Reader.move_to(edit self, at: BitCount) {
-  require at <= 8 * @bytes.size
+  require at <= 8 * @stored.size
 
   @window_size = 0
   @at = at
-  @window = bits_at(@bytes, at)
-  @window_size = u8(min(63, 8 * @bytes.size - at))
+  @window = bits_at(@stored, at)
+  @window_size = u8(min(63, 8 * @stored.size - at))
 }
 
 // Returns 64 bits of the current term, with any inversion undone, and with `filler` in place of any
@@ -414,19 +427,19 @@ inline fn Reader.peek(self, offset: u8, filler: u64) -> u64 {
 
   claim word_bits(result) == filled(bits_after(@bytes, @head), filler != 0)[offset..offset + 64]
 
-  stored = bits_at(@bytes, @at + offset)
+  word = bits_at(@stored, @at + offset)
   missing = @missing_mask(@at + offset)
-  proof filling_a_word(stored, missing, @inversion, filler)
-  stored ^ @inversion ^ (missing & (filler ^ @inversion))
+  proof filling_a_word(word, missing, @inversion, filler)
+  word ^ @inversion ^ (missing & (filler ^ @inversion))
 }
 
 // Returns a 1 for each of the 64 bits from `at` that's past the end.
 inline fn Reader.missing_mask(self, at: Int) -> u64 {
   require at >= 0
 
-  claim every i in 0..64 { word_bits(result)[i] == (at + i >= 8 * @bytes.size) }
+  claim every i in 0..64 { word_bits(result)[i] == (at + i >= 8 * @stored.size) }
 
-  present = 8 * @bytes.size - at
+  present = 8 * @stored.size - at
   proof mask_has_low_bits(present.clamp(0, 64))
   if present >= 64 { 0 } else { u64.max_value() >> max(present, 0) }
 }

@@ -41,6 +41,21 @@ pub spec fn flipped(is_inverted: Bool, bits: [Bool]) -> [Bool] {
   bits.map(bit => bit != is_inverted)
 }
 
+// The bytes with all their bits inverted if `is_descending`. That turns an ascending key into a
+// descending one, or back.
+pub spec fn oriented(is_descending: Bool, bytes: [u8]) -> [u8] {
+  opaque
+
+  claim result.size == bytes.size
+  claim every i in 0..bytes.size {
+    result[i] == if is_descending { 0xff - bytes[i] } else { bytes[i] }
+  }
+
+  claim if not is_descending { result == bytes }
+
+  bytes.map(byte => if is_descending { u8(0xff - byte) } else { byte })
+}
+
 pub spec fn begins(bits: [Bool], prefix: [Bool]) -> Bool {
   prefix.size <= bits.size and every i in 0..prefix.size { bits[i] == prefix[i] }
 }
