@@ -13,6 +13,19 @@ pub type Nulls = first | last
 
 pub data Column { direction: Direction = :ascending, nulls: Nulls = :first }
 
+// What a column could hold, given the first bytes of it. `values` is in true values, with the lower
+// end first, whatever the column's direction.
+pub type ColumnBounds = values(Bounds) | null | any_value_or_null
+
+// Whether a value, or none for null, is within the bounds.
+pub fn ColumnBounds.contains(self, value: Fraction?) -> Bool {
+  match self {
+    :values(within) => value is some(fraction) and within.contains(fraction)
+    :null => value is none
+    :any_value_or_null => true
+  }
+}
+
 fn Column.is_descending(self) -> Bool { @direction == :descending }
 
 fn Column.null_byte(self) -> u8 {
@@ -58,6 +71,18 @@ pub fn Column.read_ints(self, bytes: [u8]) -> ((Int, Int)?, Size) fails BadKey |
   // A key that's too large was only read in part, and a fault in the rest comes first.
   size = if words is none { checked_size(bytes, @is_descending()) } else { terms.bytes_read() }
   (signed_ints(terms.is_negative, words), size)
+}
+
+// Like `fractionkey.bounds`, for bytes that start at this column and are cut anywhere. A value's
+// interval is the one that its ascending key gives, when that's cut to the same size.
+pub fn Column.bounds(
+  self,
+  prefix: [u8],
+  max_missing_bits: Size = default_missing_bits,
+) -> ColumnBounds fails BadKey {
+  if prefix.is_empty() { return :any_value_or_null }
+  if @starts_with_null(prefix) { return :null }
+  :values(bounds_of(prefix, @is_descending(), max_missing_bits))
 }
 
 fn Column.starts_with_null(self, bytes: [u8]) -> Bool { bytes.first() == @null_byte() }

@@ -220,6 +220,9 @@ inline fn checked_size(stored: [u8], is_descending: Bool) -> Size fails BadKey {
 // The most bits that `bounds` fills in, whatever limit it's given. A term of this size takes 2 MiB.
 pub const missing_bits_ceiling = 1 << 24
 
+// The limit that applies if the caller gives none.
+pub const default_missing_bits = 4096
+
 // Returns an interval that contains every value with an entry that starts with `prefix`. It fails
 // if no entry does, and never with `trailing_bytes`. No bytes give all values. A whole key gives
 // just its own value, and whatever follows it costs no time or memory.
@@ -227,7 +230,7 @@ pub const missing_bits_ceiling = 1 << 24
 // The interval contains no other value, with one exception. A few bytes can announce a term that
 // would fill memory, so a bound that would need more than `max_missing_bits` of the cut term to be
 // filled in is moved outward instead. A limit above `missing_bits_ceiling` counts as that.
-pub fn bounds(prefix: [u8], max_missing_bits: Size = 4096) -> Bounds fails BadKey {
+pub fn bounds(prefix: [u8], max_missing_bits: Size = default_missing_bits) -> Bounds fails BadKey {
   claim never panics except ["deep recursion"]
   claim terminates
   claim every value: Value {
@@ -245,8 +248,24 @@ pub fn bounds(prefix: [u8], max_missing_bits: Size = 4096) -> Bounds fails BadKe
     }
   }
 
+  bounds_of(prefix, is_descending: false, max_missing_bits)
+}
+
+inline fn bounds_of(stored: [u8], is_descending: Bool, max_missing_bits: Size) -> Bounds
+    fails BadKey {
+  spec prefix = oriented(is_descending, stored)
+
+  claim every value: Value {
+    if values.is_related(prefix, value) { succeeds and result.holds(value) }
+  }
+
+  claim every value: Value {
+    if prefix.starts_with(value.key()) { succeeds and result.is_just(value) }
+  }
+
   proof values.failures_rule_out_values(prefix)
-  var terms = Reader.open(prefix) else return Bounds { lower: :unbounded, upper: :unbounded }
+  var terms = Reader.open(stored, is_descending)
+    else return Bounds { lower: :unbounded, upper: :unbounded }
   known = Expansion.read(edit terms)
   if not known.is_complete {
     return interval.around(known, terms.cut_term(), min(max_missing_bits, missing_bits_ceiling))

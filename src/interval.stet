@@ -46,6 +46,11 @@ pub spec fn Bounds.holds(self, value: Value) -> Bool {
   @lower.allows(value, is_upper: false) and @upper.allows(value, is_upper: true)
 }
 
+// Whether both ends are this value.
+pub spec fn Bounds.is_just(self, value: Value) -> Bool {
+  @lower is :inclusive(only) and only.value().key() == value.key() and @upper == @lower
+}
+
 pub fn Bounds.contains(self, value: Fraction) -> Bool {
   claim result == @holds(value.value())
 
