@@ -35,7 +35,7 @@ import ./src/spec/bits { oriented }
 import ./src/spec/head as heads
 import ./src/spec/values
 
-part columns
+part columns, scans
 
 pub type Fraction = fraction.Fraction
 pub type ZeroDenominator = fraction.ZeroDenominator

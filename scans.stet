@@ -1,0 +1,48 @@
+// Turns a query on a column into the range of bytes that an engine has to read.
+
+part of fractionkey
+
+// The engine reads every entry that's at least `start` and less than `end`. The start is never
+// above the end.
+pub data Scan { start: List<u8>, end: List<u8> }
+
+// Returns the scan that finds the entries that start with `leading`, and then have a value in
+// `interval` in this column. It never finds a null. The interval is in true values, whatever the
+// column's direction, and if it holds none then the start equals the end.
+pub fn Column.scan(self, leading: [u8], interval: Bounds) -> Scan {
+  first = if @is_descending() { interval.upper } else { interval.lower }
+  last = if @is_descending() { interval.lower } else { interval.upper }
+  start = @edge(first, is_end: false)
+  end = @edge(last, is_end: true)
+  Scan { start: leading + start, end: leading + if start < end { end } else { start } }
+}
+
+// Returns the scan that finds the entries that start with `leading`, and then have null in this
+// column.
+pub fn Column.scan_nulls(self, leading: [u8]) -> Scan {
+  Scan { start: leading + [@null_byte()], end: leading + [@null_byte() + 1] }
+}
+
+// Returns the bytes that divide the entries inside a bound from those outside it.
+fn Column.edge(self, bound: Bound, is_end: Bool) -> List<u8> {
+  match bound {
+    // Every value's key starts with a byte from 0x08 to 0xf7, and neither null does.
+    :unbounded => [if is_end { 0xf8 } else { 0x08 }]
+    :inclusive(limit) | :exclusive(limit) => {
+      var key = List<u8>()
+      @append(edit key, limit)
+
+      // A bare key is below all its other entries, so it only serves as the edge before them.
+      if (bound is :inclusive(_)) == is_end { past_entries(key) } else { key }
+    }
+  }
+}
+
+// Returns the least bytes that are above all those that start with `key`. For c1ff, that's c2.
+fn past_entries(take key: List<u8>) -> List<u8> {
+  require key.size > 0, key[0] < 0xff
+
+  while key[key.size - 1] == 0xff { _ = key.pop() }
+  key[key.size - 1] += 1
+  key
+}

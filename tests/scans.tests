@@ -1,0 +1,169 @@
+import big { Integer }
+import fractionkey { Bound, Bounds, Column, Fraction, Scan }
+import random { Rng }
+import ./columns { hex }
+import ./samples
+
+data Row { entry: List<u8>, leading: List<u8>, value: Fraction? }
+
+// Each value is under each of the leading bytes, with three different things after its key.
+fn index(column: Column, leadings: [List<u8>], values: [Fraction?]) -> List<Row> {
+  var rows = List<Row>()
+  for leading in leadings {
+    for value in values {
+      for after in ["", "0006", "ffff"] {
+        rows.push(Row { entry: leading + columns.key(column, value) + hex(after), leading, value })
+      }
+    }
+  }
+
+  rows
+}
+
+// Does what an engine would.
+fn found(rows: [Row], scan: Scan) -> List<Row> {
+  expect scan.start <= scan.end
+  rows.filter(row => scan.start <= row.entry and row.entry < scan.end)
+}
+
+fn fraction(text: Str) -> Fraction {
+  (numerator, denominator) = text.cut('/')
+  parts = [numerator, denominator else "1"].map(part => part.to_int() else panic("not a number"))
+  Fraction.from_ints(parts[0], parts[1])
+}
+
+// Reads a list such as "1/2 null".
+fn values(text: Str) -> List<Fraction?> {
+  text.words().map(word => if word == "null" { none } else { fraction(word) })
+}
+
+// Reads an interval such as "(1/3, 1/2]".
+fn interval(text: Str) -> Bounds {
+  (lower, upper) = text[1..text.size - 1].cut_text(", ")
+  Bounds {
+    lower: bound(lower, is_inclusive: text.starts_with("[")),
+    upper: bound(upper else panic("an interval has two ends"), is_inclusive: text.ends_with("]")),
+  }
+}
+
+fn bound(text: Str, is_inclusive: Bool) -> Bound {
+  if text.ends_with("inf") { return :unbounded }
+  if is_inclusive { :inclusive(fraction(text)) } else { :exclusive(fraction(text)) }
+}
+
+const ratios = "-41/12 0 1/3 2/5 1/2 9/8 355/113 22/7"
+
+fn sample_index(column: Column) -> List<Row> {
+  index(column, [hex("07fe"), hex("07ff"), hex("0800")], values("{ratios} null"))
+}
+
+test "a scan finds just the entries in its interval, worked by hand" {
+  column = each(columns.all())
+  (query, wanted, count) = each(
+    ("(1/3, 1/2]", "2/5 1/2", 6),
+    ("[1/3, 2/4)", "1/3 2/5", 6),
+    ("(9/8, inf)", "355/113 22/7", 6),
+    ("[9/8, 355/113]", "9/8 355/113", 6),
+    ("(-inf, 0)", "-41/12", 3),
+    ("[1/2, 2/4]", "1/2", 3),
+  )
+
+  rows = found(sample_index(column), column.scan(hex("07ff"), interval(query)))
+  expect rows == index(column, [hex("07ff")], values(wanted))
+  expect rows.size == count
+}
+
+test "values and nulls have separate scans, whatever the leading bytes are" {
+  column = each(columns.all())
+  leading = hex(each("07ff", "", "ffff"))
+  rows = if leading == hex("07ff") {
+    sample_index(column)
+  } else {
+    index(column, [leading], values("{ratios} null"))
+  }
+
+  not_null = found(rows, column.scan(leading, interval("(-inf, inf)")))
+  expect not_null == index(column, [leading], values(ratios)) and not_null.size == 24
+  nulls = found(rows, column.scan_nulls(leading))
+  expect nulls == index(column, [leading], [none]) and nulls.size == 3
+}
+
+test "a scan's start equals its end only if its interval is empty, worked by hand" {
+  column = each(columns.all())
+  leading = hex(each("07ff", "", "ffff"))
+  empty = column.scan(leading, interval(each("[1/2, 1/3]", "(1/2, 1/2)", "[1/2, 2/4)")))
+  expect empty.start == empty.end
+  point = column.scan(leading, interval("[1/2, 2/4]"))
+  expect point.start < point.end
+}
+
+test "the samples include keys that end in ff, whose last byte can't be raised" {
+  expect columns.key(Column {}, fraction("9/8")) == hex("c1ff")
+  expect columns.key(Column { direction: :descending }, fraction("355/113")) == hex("1f62ffff")
+}
+
+// Checks a scan against comparing the values themselves.
+fn expect_exact(column: Column, rows: [Row], leading: [u8], query: Bounds) {
+  scan = column.scan(leading, query)
+  expect found(rows, scan)
+    == rows.filter(row => row.leading == leading and row.value is some(v) and query.contains(v))
+  expect (scan.start == scan.end) == is_empty(query)
+}
+
+fn is_empty(query: Bounds) -> Bool {
+  if query.lower is :inclusive(low) | :exclusive(low)
+      and query.upper is :inclusive(high) | :exclusive(high) {
+    is_closed = query.lower is :inclusive(_) and query.upper is :inclusive(_)
+    return if is_closed { low.compare(high) > 0 } else { low.compare(high) >= 0 }
+  }
+
+  false
+}
+
+fn every_bound(limits: [Fraction]) -> List<Bound> {
+  limits.flat_map(limit => [Bound.inclusive(limit), Bound.exclusive(limit)]) + [Bound.unbounded]
+}
+
+test "every interval between small fractions is scanned exactly" {
+  column = each(columns.all())
+  var limits = List<Fraction>(), held: List<Fraction?> = [none]
+  for n in -9..=9 {
+    for d in [1, 2, 8] { limits.push(Fraction.from_ints(n, d)) }
+    for d in [1, 7, 8] { held.push(Fraction.from_ints(n, d)) }
+  }
+
+  rows = index(column, [hex("ff")], held)
+  for lower in every_bound(limits) {
+    for upper in every_bound(limits) {
+      expect_exact(column, rows, hex("ff"), Bounds { lower, upper })
+    }
+  }
+}
+
+// A value, and two that are so close to it that their keys only differ near the end of its own.
+fn with_neighbors(edit rng: Rng) -> List<Fraction> {
+  value = samples.fraction(edit rng, 6)
+  shift = rng.below(300)
+  [-1, 0, 1].map(step => Fraction {
+    numerator: value.numerator.shl(shift).add_int(step),
+    denominator: value.denominator.shl(shift),
+  })
+}
+
+test "a scan tells a long fraction from its neighbors" (seed: Int, before: List<u8>) {
+  column = each(columns.all())
+  var rng = random.new(seed)
+  limits = with_neighbors(edit rng) + with_neighbors(edit rng)
+  leadings = ["00", "fe", "ff"].map(last => before + hex(last))
+  var held: List<Fraction?> = [none]
+  for limit in limits { held.push(limit) }
+  rows = index(column, leadings, held)
+  ends = every_bound(limits)
+  for leading in leadings {
+    expect found(rows, column.scan_nulls(leading)) == index(column, [leading], [none])
+    for _ in 0..10 {
+      (lower, upper) = (ends[rng.below(ends.size)], ends[rng.below(ends.size)])
+      expect_exact(column, rows, leading, Bounds { lower, upper })
+    }
+  }
+}
