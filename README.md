@@ -21,7 +21,7 @@ fn main() {
 }
 ```
 
-examples/gear_index.stet is a small index with row numbers and pages. Build it with `stet build examples/gear_index.stet -o tmp/gears`, and run tmp/gears.
+examples/gear_index.stet is a small index with row numbers, pages and scans. Build it with `stet build examples/gear_index.stet -o tmp/gears`, and run tmp/gears.
 
 An *entry* is a key with any bytes after it, such as a row number, or with none.
 
@@ -37,6 +37,48 @@ An *entry* is a key with any bytes after it, such as a row number, or with none.
 `bounds` can read an entry that's cut anywhere, and so the separator of any two entries. If those on both sides of a page break have the same value, their separator's bounds are just that value. A search for the key alone then goes to the left page, and has to scan on for the rest of its rows.
 
 Use `compare` on Fractions that may not be in lowest terms, since `==` tells 1/2 from 2/4. Keys have no checksum, so a flipped bit can give another valid key.
+
+## Columns and scans
+A `Column` holds a fraction of any size, or null. It's `:ascending` or `:descending`, and its nulls come `:first` or `:last` in the index. `Column {}` is ascending, with nulls first. An entry may have other columns before it, and any bytes after it.
+
+To answer a query, ask the column for a `Scan`, and read every entry that's at least its `start` and less than its `end`. Don't compare entries with bare keys, which goes wrong for the rows that are at either end of the interval.
+
+```stet
+import local/fractionkey { Bounds, Column, Fraction }
+
+fn main() {
+  ratio = Column { direction: :descending, nulls: :last }
+
+  var entry: List<u8> = [7]  // The shop comes first.
+  ratio.append_ints(edit entry, 17, 34)
+  entry.put_be16(6)  // The row number comes last.
+
+  // Shop 7, ratio above 1/3 and at most 1/2, largest first.
+  wanted = Bounds {
+    lower: :exclusive(Fraction.from_ints(1, 3)),
+    upper: :inclusive(Fraction.from_ints(1, 2)),
+  }
+
+  scan = ratio.scan([7], wanted)
+  Console.print("{scan.start <= entry and entry < scan.end}")  // true
+
+  if ratio.read(entry[1..]) is (some(value), size) {
+    Console.print("{value} in row {entry.load_be16(1 + size)}")  // 1/2 in row 6
+  }
+}
+```
+
+| A column's call | What it does |
+|-|-|
+| `append`, `append_ints`, `append_null` | Adds a key to the end of your buffer. An ascending key is the one that `encode` makes, and a descending one has every bit of that inverted. Null is the byte 0x01 if nulls come first, and 0xfe if they come last |
+| `read(bytes)`, `read_ints(bytes)` | Returns the value that `bytes` starts with, in lowest terms or none for null, and its key's size, which is where the next column starts. A cut or damaged key fails with the `BadKey` of its ascending form. `read_ints` doesn't allocate, and fails with `TooLarge` if a part doesn't fit |
+| `bounds(prefix)` | For bytes that start at the column and are cut anywhere, returns `values(interval)`, `null`, or for no bytes `any_value_or_null`. The interval is the one that the ascending key gives, with the same `max_missing_bits` |
+| `scan(leading, interval)` | Returns the scan of the entries that start with `leading`, the bytes of the columns before this one, and have a value in the interval. It never finds a null |
+| `scan_nulls(leading)` | Returns the scan of the entries that start with `leading`, and have null |
+
+Intervals are always in true values, with the lower end first, whatever the direction. A scan's start is never above its end. They're equal if the interval holds no value, as when its ends are the wrong way round. `separator` works on the entries of any column.
+
+Keys don't say which kind of column they're from. Reading one with the wrong direction may fail, or may give the wrong sign.
 
 ## Speed
 These are for random fractions on one core of a server, from bench/speed.stet and test/large.stet. The first three rows use `append_ints` and `decode_ints`.
