@@ -1,9 +1,11 @@
 // Times the package on random fractions of several sizes.
 
 import big { Nat }
-import fractionkey { Fraction }
+import fractionkey { Column, Fraction }
 import random { Rng }
 import extra/timing
+
+const descending = Column { direction: :descending }
 
 fn random_fraction(edit rng: Rng, bits: Int) -> Fraction {
   numerator = Nat.from_bytes(rng.bytes(bits / 8)).to_integer()
@@ -15,6 +17,7 @@ fn time_ints(edit rng: Rng, limit: Int) {
   keys = pairs.map(((n, d)) => fractionkey.encode_ints(n, d))
   pair_inputs = timing.inputs(pairs)
   key_inputs = timing.inputs(keys)
+  descending_inputs = timing.inputs(keys.map(key => key.map(byte => ~byte)))
   var buffer = List<u8>()
   report = timing.run((edit bench) => {
     bench.time("append_ints", pair_inputs, ((n, d)) => {
@@ -24,6 +27,13 @@ fn time_ints(edit rng: Rng, limit: Int) {
     })
 
     bench.time("decode_ints", key_inputs, key => fractionkey.decode_ints(key))
+    bench.time("descending append_ints", pair_inputs, ((n, d)) => {
+      buffer.clear()
+      descending.append_ints(edit buffer, n, d)
+      buffer.last()
+    })
+
+    bench.time("descending read_ints", descending_inputs, key => descending.read_ints(key))
   })
 
   print("Parts up to {limit}", keys, report)
