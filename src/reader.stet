@@ -220,6 +220,7 @@ pub inline fn Reader.open(stored: [u8], is_descending: Bool = false) -> Reader? 
   }
 
   reader.move_to(1)
+  proof strings.orienting_flips_bits(is_descending, stored)
   reader
 }
 
@@ -293,6 +294,7 @@ pub fn Reader.cut_term(self) -> CutTerm {
   proof {
     // The position says whether this is the first term.
     position_counts_terms(@head)
+    strings.orienting_flips_bits(@is_descending, @stored)
     some_digits_are_missing(bits_after(@bytes, @head), narrowest, widest)
     prove present.bits(@stored) == digits_present(bits_after(@bytes, @head), narrowest)
   }
@@ -429,7 +431,11 @@ inline fn Reader.peek(self, offset: u8, filler: u64) -> u64 {
 
   word = bits_at(@stored, @at + offset)
   missing = @missing_mask(@at + offset)
-  proof filling_a_word(word, missing, @inversion, filler)
+  proof {
+    strings.orienting_flips_bits(@is_descending, @stored)
+    filling_a_word(word, missing, @inversion, filler)
+  }
+
   word ^ @inversion ^ (missing & (filler ^ @inversion))
 }
 

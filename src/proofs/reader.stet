@@ -248,7 +248,7 @@ proof fn position_counts_terms(head: Head) {
 
 proof fn term_is_next(reader: Reader, size: Int, digits: Digits) {
   spec rest = bits_after(reader.bytes, reader.head)
-  spec term = number(digits.bits(reader.bytes))
+  spec term = number(digits.bits(reader.stored))
 
   require reader.is_at_term(),
     digits.start == reader.at + size,
@@ -257,24 +257,29 @@ proof fn term_is_next(reader: Reader, size: Int, digits: Digits) {
     begins(rest, format.header(digits.count + 1))
   require size + digits.count <= rest.size
 
-  claim digits.bits(reader.bytes) == rest[size..size + digits.count]
+  claim digits.bits(reader.stored) == rest[size..size + digits.count]
   claim has_head(reader.bytes, reader.head.with_term(term))
   claim reader.head.with_term(term).bits().size == digits.start + digits.count and size > 0
   claim (term == 1) == (digits.count == 0) and (term > u64.max_value()) == (digits.count >= 64)
 
+  strings.orienting_flips_bits(reader.is_descending, reader.stored)
   reading.head_grows(reader.bytes, reader.head, term)
   digits_are_few(term, 64)
 }
 
 proof fn padding_is_leading_zeros(reader: Reader) {
   spec end = 8 * ((reader.at + 7) / 8)
+  spec padding = if reader.is_descending { ~reader.window } else { reader.window }
 
   require reader.window_size >= end - reader.at
 
-  claim (reader.window.leading_zeros() >= end - reader.at)
+  claim (padding.leading_zeros() >= end - reader.at)
     == every i in reader.at..end { not bit_at(reader.bytes, i) }
 
-  leading_zeros_are_clear(reader.window)
+  strings.orienting_flips_bits(reader.is_descending, reader.stored)
+  prove every k in 0..64 { has_bit(~reader.window, k) != has_bit(reader.window, k) } by bits
+  prove every i in reader.at..end { bit_at(reader.bytes, i) == word_bits(padding)[i - reader.at] }
+  leading_zeros_are_clear(padding)
 }
 
 proof fn code_splits(bits: u64, header_size: Int, count: Int) {
@@ -318,11 +323,12 @@ proof fn short_term_is_next(table: ShortTerms, reader: Reader, short: ShortTerm)
     and has_head(reader.bytes, reader.head.with_term(short.term))
   claim reader.head.with_term(short.term).bits().size == reader.at + short.size
   claim every i in 0..reader.window_size - short.size {
-    word_bits(reader.window <<% short.size)[i] == bit_at(reader.bytes, reader.at + short.size + i)
+    word_bits(reader.window <<% short.size)[i] == bit_at(reader.stored, reader.at + short.size + i)
   }
 
   short_entry_is_a_code(table, reader.window ^ reader.inversion, short)
   inverting_a_word(reader.window, reader.inversion)
+  strings.orienting_flips_bits(reader.is_descending, reader.stored)
 
   reading.head_grows(reader.bytes, reader.head, short.term)
   shifting_drops_bits(reader.window, short.size)

@@ -69,6 +69,18 @@ pub proof fn flipping_a_join(is_inverted: Bool, a: [Bool], b: [Bool]) {
   claim flipped(is_inverted, a + b) == flipped(is_inverted, a) + flipped(is_inverted, b)
 }
 
+pub proof fn orienting_flips_bits(is_descending: Bool, bytes: [u8]) {
+  claim every i in 0..8 * bytes.size {
+    bit_at(oriented(is_descending, bytes), i) == (bit_at(bytes, i) != is_descending)
+  } by {
+    complement_flips_bits(bytes[i / 8])
+  }
+}
+
+proof fn complement_flips_bits(byte: u8) {
+  claim every k in 0..8 { has_bit(u8(0xff - byte), k) != has_bit(byte, k) } by bits
+}
+
 pub proof fn agreeing_bits_have_no_order(a: [Bool], b: [Bool]) {
   require agree(a, b)
 

@@ -98,7 +98,7 @@ pub proof fn long_heads_have_long_values(bytes: [u8], head: Head) {
   require has_head(bytes, head)
 
   claim every value: Value {
-    if bytes == value.key() {
+    if bytes.starts_with(value.key()) {
       convergent(head.terms).above <= value.numerator.abs() + value.denominator
     }
   } by {
