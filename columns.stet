@@ -13,6 +13,14 @@ pub type Nulls = first | last
 
 pub data Column { direction: Direction = :ascending, nulls: Nulls = :first }
 
+pub spec fn Column.key(self, value: Value) -> [u8] {
+  oriented(@direction == :descending, value.key())
+}
+
+pub spec fn Column.null_key(self) -> [u8] {
+  if @nulls == :first { [0x01] } else { [0xfe] }
+}
+
 // What a column could hold, given the first bytes of it. `values` is in true values, with the lower
 // end first, whatever the column's direction.
 pub type ColumnBounds = values(Bounds) | null | any_value_or_null
@@ -34,6 +42,10 @@ fn Column.null_byte(self) -> u8 {
 
 // Adds a value's key to the end of `out`. The value needn't be in lowest terms.
 pub fn Column.append(self, edit out: List<u8>, value: Fraction) {
+  claim out == old out + @key(value.value())
+  claim never panics except ["deep recursion"]
+  claim terminates
+
   start = out.size
   append(edit out, value)
   if @is_descending() { invert_from(edit out, start) }
@@ -43,30 +55,109 @@ pub fn Column.append(self, edit out: List<u8>, value: Fraction) {
 // grow.
 pub fn Column.append_ints(self, edit out: List<u8>, numerator: Int, denominator: Int)
     fails ZeroDenominator {
+  claim never panics
+  claim terminates
+  claim fails == (denominator == 0)
+  claim if denominator == 0 { out == old out }
+  claim if denominator != 0 {
+    out == old out + @key(fraction.signed_value(numerator, denominator))
+  }
+
   start = out.size
   append_ints(edit out, numerator, denominator)
   if @is_descending() { invert_from(edit out, start) }
 }
 
-pub fn Column.append_null(self, edit out: List<u8>) { out.push(@null_byte()) }
+pub fn Column.append_null(self, edit out: List<u8>) {
+  claim out == old out + @null_key()
+  claim never panics
+  claim terminates
+
+  out.push(@null_byte())
+}
 
 // Returns the value of the key that `bytes` starts with, in lowest terms, or none for null. With it
 // comes the key's size, which is where the next column starts. Whatever follows the key costs no
 // time or memory.
 pub fn Column.read(self, bytes: [u8]) -> (Fraction?, Size) fails BadKey {
+  claim never panics except ["deep recursion"]
+  claim terminates
+  claim if bytes.starts_with(@null_key()) { succeeds and result.0 is none }
+  claim if succeeds {
+    key = if result.0 is some(found) { @key(found.value()) } else { @null_key() }
+    bytes.starts_with(key) and result.1 == key.size
+  }
+
+  claim every value: Value {
+    if bytes.starts_with(@key(value)) {
+      succeeds
+        and result.0 is some(found)
+        and value.reduces_to(found.numerator.value(), found.denominator.value())
+        and result.1 == @key(value).size
+    }
+  }
+
+  spec ascending = oriented(@is_descending(), bytes)
+  proof {
+    keys_have_ascending_forms(self, bytes)
+    values.failures_rule_out_values(ascending)
+  }
+
   if @starts_with_null(bytes) { return (none, 1) }
   var terms = Reader.open(bytes, @is_descending()) else fail BadKey.truncated
   expansion = Expansion.read(edit terms)
   if not expansion.is_complete { fail BadKey.truncated }
+  proof values.key_settles_the_value(ascending, terms.head)
   (expansion.value(), terms.bytes_read())
 }
 
 // Like `read`, but returns a numerator and a denominator as `decode_ints` does, and doesn't
 // allocate.
 pub fn Column.read_ints(self, bytes: [u8]) -> ((Int, Int)?, Size) fails BadKey | TooLarge {
+  claim never panics
+  claim terminates
+  claim never allocates
+  claim if bytes.starts_with(@null_key()) { succeeds and result.0 is none }
+  claim if succeeds and result.0 is none { bytes.starts_with(@null_key()) and result.1 == 1 }
+  claim if succeeds and result.0 is some((numerator, denominator)) {
+    denominator > 0
+      and bytes.starts_with(@key(Value { numerator, denominator }))
+      and result.1 == @key(Value { numerator, denominator }).size
+  }
+
+  claim if fails TooLarge(_) {
+    any value: Value { bytes.starts_with(@key(value)) }
+  }
+
+  claim every value: Value {
+    if bytes.starts_with(@key(value)) { never (fails BadKey) }
+  }
+
+  claim every value: Value {
+    fits =
+      Int.min_value() <= value.numerator <= Int.max_value() and value.denominator <= Int.max_value()
+    if bytes.starts_with(@key(value)) and fits {
+      succeeds
+        and result.0 is some((numerator, denominator))
+        and value.reduces_to(numerator, denominator)
+        and result.1 == @key(value).size
+    }
+  }
+
+  spec ascending = oriented(@is_descending(), bytes)
+  proof {
+    keys_have_ascending_forms(self, bytes)
+    values.failures_rule_out_values(ascending)
+  }
+
   if @starts_with_null(bytes) { return (none, 1) }
   var terms = Reader.open(bytes, @is_descending()) else fail BadKey.truncated
   words = recurrence.read_words(edit terms)
+  proof if words is none {
+    values.long_heads_have_long_values(ascending, terms.head)
+  } else {
+    values.key_settles_the_value(ascending, terms.head)
+  }
 
   // A key that's too large was only read in part, and a fault in the rest comes first.
   size = if words is none { checked_size(bytes, @is_descending()) } else { terms.bytes_read() }
@@ -80,6 +171,23 @@ pub fn Column.bounds(
   prefix: [u8],
   max_missing_bits: Size = default_missing_bits,
 ) -> ColumnBounds fails BadKey {
+  claim never panics except ["deep recursion"]
+  claim terminates
+  claim if prefix.size == 0 { succeeds and result == :any_value_or_null }
+  claim if prefix.starts_with(@null_key()) { succeeds and result == :null }
+  claim every value: Value {
+    if prefix.size > 0 and (@key(value).starts_with(prefix) or prefix.starts_with(@key(value))) {
+      succeeds and result is :values(within) and within.holds(value)
+    }
+  }
+
+  claim every value: Value {
+    if prefix.starts_with(@key(value)) {
+      succeeds and result is :values(within) and within.is_just(value)
+    }
+  }
+
+  proof keys_have_ascending_forms(self, prefix)
   if prefix.is_empty() { return :any_value_or_null }
   if @starts_with_null(prefix) { return :null }
   :values(bounds_of(prefix, @is_descending(), max_missing_bits))
@@ -88,5 +196,16 @@ pub fn Column.bounds(
 fn Column.starts_with_null(self, bytes: [u8]) -> Bool { bytes.first() == @null_byte() }
 
 fn invert_from(edit bytes: List<u8>, start: Size) {
-  for i in start..bytes.size { bytes[i] = ~bytes[i] }
+  require start <= bytes.size
+
+  claim bytes == (old bytes)[..start] + oriented(true, (old bytes)[start..])
+
+  for i in start..bytes.size {
+    invariant bytes.size == (old bytes).size
+    invariant every k in 0..bytes.size {
+      bytes[k] == if start <= k < i { 0xff - (old bytes)[k] } else { (old bytes)[k] }
+    }
+
+    bytes[i] = ~bytes[i]
+  }
 }

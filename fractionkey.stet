@@ -31,11 +31,11 @@ import ./src/fraction
 import ./src/interval
 import ./src/reader { Reader }
 import ./src/recurrence { Expansion }
-import ./src/spec/bits { oriented }
+import ./src/spec/bits as strings { oriented }
 import ./src/spec/head as heads
 import ./src/spec/values
 
-part columns, scans
+part columns, scans, src/proofs/columns
 
 pub type Fraction = fraction.Fraction
 pub type ZeroDenominator = fraction.ZeroDenominator

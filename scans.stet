@@ -31,6 +31,7 @@ fn Column.edge(self, bound: Bound, is_end: Bool) -> List<u8> {
     :inclusive(limit) | :exclusive(limit) => {
       var key = List<u8>()
       @append(edit key, limit)
+      proof outer_bytes_start_no_value(self, limit.value())
 
       // A bare key is below all its other entries, so it only serves as the edge before them.
       if (bound is :inclusive(_)) == is_end { past_entries(key) } else { key }

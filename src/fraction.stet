@@ -25,7 +25,7 @@ pub spec fn Fraction.value(self) -> Value {
 }
 
 // The value of numerator / denominator, with the sign on its numerator.
-spec fn signed_value(numerator: Int, denominator: Int) -> Value {
+pub spec fn signed_value(numerator: Int, denominator: Int) -> Value {
   require denominator != 0
 
   Value {

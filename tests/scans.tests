@@ -1,4 +1,3 @@
-import big { Integer }
 import fractionkey { Bound, Bounds, Column, Fraction, Scan }
 import random { Rng }
 import ./columns { hex }
