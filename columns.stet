@@ -130,7 +130,7 @@ pub fn Column.read_ints(self, bytes: [u8]) -> ((Int, Int)?, Size) fails BadKey |
   }
 
   claim every value: Value {
-    if bytes.starts_with(@key(value)) { never (fails BadKey) }
+    if bytes.starts_with(@key(value)) { never fails BadKey }
   }
 
   claim every value: Value {

@@ -33,9 +33,10 @@ import ./src/reader { Reader }
 import ./src/recurrence { Expansion }
 import ./src/spec/bits as strings { oriented }
 import ./src/spec/head as heads
+import ./src/spec/order
 import ./src/spec/values
 
-part columns, scans, src/proofs/columns
+part columns, scans, src/proofs/columns, src/proofs/scans
 
 pub type Fraction = fraction.Fraction
 pub type ZeroDenominator = fraction.ZeroDenominator

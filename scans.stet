@@ -6,25 +6,54 @@ part of fractionkey
 // above the end.
 pub data Scan { start: List<u8>, end: List<u8> }
 
+pub spec fn Scan.finds(self, entry: [u8]) -> Bool { not entry.less(@start) and entry.less(@end) }
+
 // Returns the scan that finds the entries that start with `leading`, and then have a value in
 // `interval` in this column. It never finds a null. The interval is in true values, whatever the
 // column's direction, and if it holds none then the start equals the end.
 pub fn Column.scan(self, leading: [u8], interval: Bounds) -> Scan {
+  claim never panics except ["deep recursion"]
+  claim terminates
+  claim result.start <= result.end
+  claim (result.start != result.end) == any value: Value { interval.holds(value) }
+  claim every entry: [u8] {
+    if result.finds(entry) {
+      entry.starts_with(leading) and not entry[leading.size..].starts_with(@null_key())
+    }
+  }
+
+  claim every entry: [u8], value: Value {
+    if entry.starts_with(leading + @key(value)) { result.finds(entry) == interval.holds(value) }
+  }
+
   first = if @is_descending() { interval.upper } else { interval.lower }
   last = if @is_descending() { interval.lower } else { interval.upper }
   start = @edge(first, is_end: false)
   end = @edge(last, is_end: true)
-  Scan { start: leading + start, end: leading + if start < end { end } else { start } }
+  scan = Scan { start: leading + start, end: leading + if start < end { end } else { start } }
+  proof scan_is_exact(self, leading, interval, scan)
+  scan
 }
 
 // Returns the scan that finds the entries that start with `leading`, and then have null in this
 // column.
 pub fn Column.scan_nulls(self, leading: [u8]) -> Scan {
-  Scan { start: leading + [@null_byte()], end: leading + [@null_byte() + 1] }
+  claim never panics
+  claim terminates
+  claim result.start < result.end
+  claim every entry: [u8] {
+    result.finds(entry) == entry.starts_with(leading + @null_key())
+  }
+
+  scan = Scan { start: leading + [@null_byte()], end: leading + [@null_byte() + 1] }
+  proof scan_has_one_byte(leading, @null_byte(), scan)
+  scan
 }
 
 // Returns the bytes that divide the entries inside a bound from those outside it.
 fn Column.edge(self, bound: Bound, is_end: Bool) -> List<u8> {
+  claim result == @edge_of(bound, is_end)
+
   match bound {
     // Every value's key starts with a byte from 0x08 to 0xf7, and neither null does.
     :unbounded => [if is_end { 0xf8 } else { 0x08 }]
@@ -43,7 +72,15 @@ fn Column.edge(self, bound: Bound, is_end: Bool) -> List<u8> {
 fn past_entries(take key: List<u8>) -> List<u8> {
   require key.size > 0, key[0] < 0xff
 
-  while key[key.size - 1] == 0xff { _ = key.pop() }
+  claim result == order.past(old key)
+
+  while key[key.size - 1] == 0xff {
+    invariant order.past(key) == order.past(old key)
+    decreases key.size
+
+    _ = key.pop()
+  }
+
   key[key.size - 1] += 1
   key
 }

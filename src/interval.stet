@@ -33,13 +33,17 @@ pub Bounds is Shown {
 }
 
 // Whether a value is on the inner side of a bound, which is the upper one if `is_upper`.
-spec fn Bound.allows(self, value: Value, is_upper: Bool) -> Bool {
+pub spec fn Bound.allows(self, value: Value, is_upper: Bool) -> Bool {
   inward = if is_upper { -1 } else { 1 }
   match self {
     :unbounded => true
     :inclusive(limit) => inward * value.difference(limit.value()) >= 0
     :exclusive(limit) => inward * value.difference(limit.value()) > 0
   }
+}
+
+pub spec fn Bound.limit_or(self, otherwise: Value) -> Value {
+  if self is :inclusive(limit) | :exclusive(limit) { limit.value() } else { otherwise }
 }
 
 pub spec fn Bounds.holds(self, value: Value) -> Bool {
