@@ -2,10 +2,11 @@
 // src/format.stet could leave each function's own claims true, but not these.
 
 import ./fractionkey {
-  Fraction, bounds, decode, decode_ints, encode, encode_ints, key_size, separator,
+  Bounds, Column, Fraction, bounds, decode, decode_ints, encode, encode_ints, key_size, separator,
 }
 import ./src/format
 import ./src/spec/head as heads
+import ./src/spec/order
 
 // Comparing two keys as bytes gives the order of their values, and equal values have one key.
 pub proof fn keys_sort_by_value(a: Fraction, b: Fraction) {
@@ -149,4 +150,184 @@ pub proof fn outer_bytes_are_free(value: Fraction) {
   claim encode(value).size > 0 and 0x08 <= encode(value)[0] <= 0xf7
 
   heads.outer_bytes_are_free(value.value().numerator, value.value().denominator)
+}
+
+// Columns. In these, a value of none is null.
+
+fn key_in(column: Column, value: Fraction?) -> List<u8> {
+  var key = List<u8>()
+  if value is some(fraction) {
+    column.append(edit key, fraction)
+  } else {
+    column.append_null(edit key)
+  }
+
+  key
+}
+
+// An ascending key is the one that `encode` makes, and a descending one has every bit inverted.
+pub proof fn columns_have_their_bytes(column: Column, value: Fraction) {
+  spec (key, plain) = (key_in(column, value), encode(value))
+
+  claim key.size == plain.size
+  claim every i in 0..key.size {
+    key[i] == if column.direction == :ascending { plain[i] } else { ~plain[i] }
+  }
+
+  claim key_in(column, none) == if column.nulls == :first { [0x01] } else { [0xfe] }
+}
+
+// Whatever follows their keys, entries with the same leading bytes are in the column's order, and
+// equal values have one key.
+pub proof fn columns_sort_by_value(
+  column: Column,
+  leading: [u8],
+  a: Fraction,
+  b: Fraction,
+  a_entry: [u8],
+  b_entry: [u8],
+) {
+  require a_entry.starts_with(leading + key_in(column, a))
+  require b_entry.starts_with(leading + key_in(column, b))
+
+  claim (key_in(column, a) == key_in(column, b)) == (a.compare(b) == 0)
+  claim if a.compare(b) != 0 {
+    (a_entry < b_entry) == ((a.compare(b) < 0) == (column.direction == :ascending))
+  }
+
+  (a_key, b_key) = (key_in(column, a), key_in(column, b))
+  keys_sort_by_value(a, b)
+  keys_sort_by_value(b, a)
+  if a.compare(b) != 0 {
+    (low, high) = if a.compare(b) < 0 { (a, b) } else { (b, a) }
+    order.inverting_reverses_order(encode(low), encode(high))
+    order.keys_order_entries(leading, a_key, b_key, a_entry, b_entry)
+    order.keys_order_entries(leading, b_key, a_key, b_entry, a_entry)
+  }
+}
+
+// Nulls are before all the values with the same leading bytes, or after them all.
+pub proof fn nulls_sort_at_one_end(
+  column: Column,
+  leading: [u8],
+  value: Fraction,
+  null_entry: [u8],
+  value_entry: [u8],
+) {
+  require null_entry.starts_with(leading + key_in(column, none))
+  require value_entry.starts_with(leading + key_in(column, value))
+
+  claim if column.nulls == :first { null_entry < value_entry } else { value_entry < null_entry }
+
+  outer_bytes_are_free(value)
+  less_past(null_entry, value_entry, leading.size)
+  less_past(value_entry, null_entry, leading.size)
+}
+
+// Each value and null reads back exactly, with its key's size, whatever follows the key.
+pub proof fn columns_read_back(column: Column, value: Fraction?, entry: [u8]) {
+  require entry.starts_with(key_in(column, value))
+
+  spec found = column.read(entry).0
+
+  claim column.read(entry).1 == key_in(column, value).size
+  claim (found is none) == (value is none)
+  claim if found is some(a) and value is some(b) {
+    a.compare(b) == 0 and a.denominator.compare(b.denominator) <= 0
+  }
+}
+
+// The only bytes that a column reads as a value or as null are those that it writes for that.
+pub proof fn columns_reject_other_spellings(column: Column, bytes: [u8]) {
+  claim if column.read(bytes) returns (value, size) { bytes[..size] == key_in(column, value) }
+  claim if column.read_ints(bytes) returns (parts, size) {
+    bytes[..size]
+      == key_in(column, if parts is some((n, d)) { Fraction.from_ints(n, d) } else { none })
+  }
+}
+
+// Wherever an entry is cut, and whatever the limit is, the column's bounds contain what it holds.
+pub proof fn column_bounds_contain_the_value(
+  column: Column,
+  value: Fraction?,
+  entry: [u8],
+  size: Size,
+  max_missing_bits: Size,
+) {
+  require entry.starts_with(key_in(column, value)), size <= entry.size
+
+  claim column.bounds(entry[..size], max_missing_bits).contains(value)
+}
+
+// What a separator has of a column, which may be nothing, has bounds that contain what's on the
+// right.
+pub proof fn column_separators_have_bounds(
+  column: Column,
+  leading: [u8],
+  right: Fraction?,
+  left_entry: [u8],
+  right_entry: [u8],
+  max_missing_bits: Size,
+) {
+  require left_entry < right_entry, right_entry.starts_with(leading + key_in(column, right))
+
+  spec divider = separator(left_entry, right_entry)
+  spec rest = divider[min(leading.size, divider.size)..]
+
+  claim column.bounds(rest, max_missing_bits).contains(right)
+
+  column_bounds_contain_the_value(
+    column,
+    right,
+    right_entry[leading.size..],
+    rest.size,
+    max_missing_bits,
+  )
+}
+
+// Of the entries that have its leading bytes, a scan finds just those that it asked for.
+pub proof fn scans_find_what_was_asked(
+  column: Column,
+  leading: [u8],
+  interval: Bounds,
+  value: Fraction?,
+  entry: [u8],
+) {
+  require entry.starts_with(leading + key_in(column, value))
+
+  spec (scan, nulls) = (column.scan(leading, interval), column.scan_nulls(leading))
+
+  claim (scan.start <= entry and entry < scan.end)
+    == (value is some(fraction) and interval.contains(fraction))
+  claim (nulls.start <= entry and entry < nulls.end) == (value is none)
+
+  prove scan.finds(entry) == (scan.start <= entry and entry < scan.end)
+  prove nulls.finds(entry) == (nulls.start <= entry and entry < nulls.end)
+  if value is some(fraction) {
+    outer_bytes_are_free(fraction)
+    prove entry.starts_with(leading + column.key(fraction.value()))
+    prove entry[leading.size] != column.null_key()[0]
+    prove not nulls.finds(entry)
+  } else {
+    prove entry.starts_with(leading + column.null_key())
+    prove entry[leading.size..].starts_with(column.null_key())
+    prove not scan.finds(entry)
+  }
+}
+
+// No scan shows one shop another's rows, whatever bytes those have, or hands an engine a range
+// that's the wrong way round.
+pub proof fn scans_stay_in_their_place(
+  column: Column,
+  leading: [u8],
+  interval: Bounds,
+  entry: [u8],
+) {
+  require not entry.starts_with(leading)
+
+  spec (scan, nulls) = (column.scan(leading, interval), column.scan_nulls(leading))
+
+  claim scan.start <= scan.end and nulls.start <= nulls.end
+  claim entry < scan.start or scan.end <= entry
+  claim entry < nulls.start or nulls.end <= entry
 }

@@ -91,6 +91,17 @@ pub proof fn leading_bytes_keep_order(leading: [u8], a: [u8], b: [u8]) {
   less_past(leading + a, leading + b, leading.size)
 }
 
+pub proof fn keys_order_entries(leading: [u8], a: [u8], b: [u8], a_entry: [u8], b_entry: [u8]) {
+  require a_entry.starts_with(leading + a), b_entry.starts_with(leading + b)
+
+  claim if is_apart_below(a, b) { a_entry.less(b_entry) }
+
+  if is_apart_below(a, b) {
+    leading_bytes_keep_order(leading, a, b)
+    endings_keep_order(leading + a, leading + b, a_entry, b_entry)
+  }
+}
+
 // An entry with other leading bytes is on the same side of all those that have these.
 pub proof fn other_leading_bytes_decide(leading: [u8], rest: [u8], entry: [u8]) {
   require not entry.starts_with(leading)
