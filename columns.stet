@@ -200,12 +200,5 @@ fn invert_from(edit bytes: List<u8>, start: Size) {
 
   claim bytes == (old bytes)[..start] + oriented(true, (old bytes)[start..])
 
-  for i in start..bytes.size {
-    invariant bytes.size == (old bytes).size
-    invariant every k in 0..bytes.size {
-      bytes[k] == if start <= k < i { 0xff - (old bytes)[k] } else { (old bytes)[k] }
-    }
-
-    bytes[i] = ~bytes[i]
-  }
+  for i in start..bytes.size { bytes[i] = ~bytes[i] }
 }

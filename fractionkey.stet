@@ -31,7 +31,7 @@ import ./src/fraction
 import ./src/interval
 import ./src/reader { Reader }
 import ./src/recurrence { Expansion }
-import ./src/spec/bits as strings { oriented }
+import ./src/spec/bits { oriented }
 import ./src/spec/head as heads
 import ./src/spec/order
 import ./src/spec/values

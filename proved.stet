@@ -220,8 +220,6 @@ pub proof fn nulls_sort_at_one_end(
   claim if column.nulls == :first { null_entry < value_entry } else { value_entry < null_entry }
 
   outer_bytes_are_free(value)
-  less_past(null_entry, value_entry, leading.size)
-  less_past(value_entry, null_entry, leading.size)
 }
 
 // Each value and null reads back exactly, with its key's size, whatever follows the key.
@@ -275,14 +273,6 @@ pub proof fn column_separators_have_bounds(
   spec rest = divider[min(leading.size, divider.size)..]
 
   claim column.bounds(rest, max_missing_bits).contains(right)
-
-  column_bounds_contain_the_value(
-    column,
-    right,
-    right_entry[leading.size..],
-    rest.size,
-    max_missing_bits,
-  )
 }
 
 // Of the entries that have its leading bytes, a scan finds just those that it asked for.
@@ -301,15 +291,11 @@ pub proof fn scans_find_what_was_asked(
     == (value is some(fraction) and interval.contains(fraction))
   claim (nulls.start <= entry and entry < nulls.end) == (value is none)
 
-  prove scan.finds(entry) == (scan.start <= entry and entry < scan.end)
-  prove nulls.finds(entry) == (nulls.start <= entry and entry < nulls.end)
+  // The column's first byte tells null from any value, so neither scan finds the other's entries.
   if value is some(fraction) {
     outer_bytes_are_free(fraction)
-    prove entry.starts_with(leading + column.key(fraction.value()))
-    prove entry[leading.size] != column.null_key()[0]
     prove not nulls.finds(entry)
   } else {
-    prove entry.starts_with(leading + column.null_key())
     prove entry[leading.size..].starts_with(column.null_key())
     prove not scan.finds(entry)
   }

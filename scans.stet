@@ -75,7 +75,6 @@ fn past_entries(take key: List<u8>) -> List<u8> {
   claim result == order.past(old key)
 
   while key[key.size - 1] == 0xff {
-    invariant order.past(key) == order.past(old key)
     decreases key.size
 
     _ = key.pop()

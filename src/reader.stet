@@ -220,7 +220,6 @@ pub inline fn Reader.open(stored: [u8], is_descending: Bool = false) -> Reader? 
   }
 
   reader.move_to(1)
-  proof strings.orienting_flips_bits(is_descending, stored)
   reader
 }
 

@@ -13,8 +13,6 @@ proof fn keys_have_ascending_forms(column: Column, bytes: [u8]) {
   claim every value: Value {
     bytes.starts_with(column.key(value)) == ascending.starts_with(value.key())
       and column.key(value).starts_with(bytes) == value.key().starts_with(ascending)
-  } by {
-    strings.orienting_keeps_prefixes(column.direction == :descending, bytes, value.key())
   }
 
   claim every value: Value {
@@ -55,11 +53,5 @@ proof fn entries_follow_the_column(column: Column, value: Value, entry: [u8], ot
   (own, key) = (column.key(value), column.key(other))
   keys_follow_the_column(column, value, other)
   keys_follow_the_column(column, other, value)
-  if column.puts_before(value, other) {
-    order.endings_keep_order(own, key, entry, key)
-  } else if column.puts_before(other, value) {
-    order.endings_keep_order(key, own, key, entry)
-  }
-
-  if entry.starts_with(key) { order.prefixes_come_first(key, entry) }
+  if column.puts_before(other, value) { order.endings_keep_order(key, own, key, entry) }
 }

@@ -32,11 +32,8 @@ proof fn edges_divide_values(column: Column, bound: Bound, is_end: Bool, value: 
 
   outer_bytes_start_no_value(column, value)
   if bound is :inclusive(limit) | :exclusive(limit) {
-    outer_bytes_start_no_value(column, limit.value())
     entries_follow_the_column(column, value, rest, limit.value())
     order.past_divides_entries(column.key(limit.value()), rest)
-  } else {
-    order.first_byte_decides(rest, if is_end { 0xf8 } else { 0x08 })
   }
 }
 
@@ -59,8 +56,6 @@ proof fn nulls_are_outside_edges(column: Column, bound: Bound, is_end: Bool, res
     outer_bytes_start_no_value(column, limit.value())
     less_past(rest, column.key(limit.value()), 0)
     order.past_divides_entries(column.key(limit.value()), rest)
-  } else {
-    order.first_byte_decides(rest, if is_end { 0xf8 } else { 0x08 })
   }
 }
 
@@ -69,7 +64,7 @@ spec fn middle_of(interval: Bounds) -> Value {
   low = interval.lower.limit_or(interval.upper.limit_or(Value { numerator: 0, denominator: 1 }))
   high = interval.upper.limit_or(low)
 
-  // The mediant of two values is between them, and an open end takes it a step further.
+  // The mediant of two values is between them. With one limit it's that, so it steps inward.
   step = Int(interval.upper is :unbounded) - Int(interval.lower is :unbounded)
   Value {
     numerator: low.numerator + high.numerator + step,
@@ -93,7 +88,6 @@ proof fn edges_in_order_enclose_a_value(column: Column, interval: Bounds) {
 
     (first_key, last_key) = (column.key(first), column.key(last))
     outer_bytes_start_no_value(column, first)
-    outer_bytes_start_no_value(column, last)
     keys_follow_the_column(column, first, last)
     entries_follow_the_column(column, first, first_key, last)
     order.past_divides_entries(first_key, first_key)
@@ -122,9 +116,8 @@ proof fn leading_bytes_confine_a_scan(
 
   if entry.starts_with(leading) {
     prove entry == leading + entry[leading.size..]
-    order.leading_bytes_keep_order(leading, entry[leading.size..], start)
-    order.leading_bytes_keep_order(leading, entry[leading.size..], end)
   } else {
+    // The entry is on the same side of both ends, so it isn't between them.
     order.other_leading_bytes_decide(leading, start, entry)
     order.other_leading_bytes_decide(leading, end, entry)
   }
@@ -158,7 +151,6 @@ proof fn scan_is_exact(column: Column, leading: [u8], interval: Bounds, scan: Sc
     edges_enclose_the_interval(column, interval, value, entry[leading.size..])
   }
 
-  order.leading_bytes_keep_order(leading, start, end)
   if start.less(edge) { edges_in_order_enclose_a_value(column, interval) }
   prove every value: Value {
     if interval.holds(value) { start.less(edge) }
@@ -173,11 +165,5 @@ proof fn scan_has_one_byte(leading: [u8], byte: u8, scan: Scan) {
   claim scan.start < scan.end
   claim every entry: [u8] { scan.finds(entry) == entry.starts_with(leading + [byte]) } by {
     leading_bytes_confine_a_scan(scan, leading, [byte], [byte + 1], entry)
-    if entry.starts_with(leading) {
-      order.first_byte_decides(entry[leading.size..], byte)
-      order.first_byte_decides(entry[leading.size..], byte + 1)
-    }
   }
-
-  order.leading_bytes_keep_order(leading, [byte], [byte + 1])
 }

@@ -72,18 +72,7 @@ pub proof fn flipping_a_join(is_inverted: Bool, a: [Bool], b: [Bool]) {
 pub proof fn orienting_flips_bits(is_descending: Bool, bytes: [u8]) {
   claim every i in 0..8 * bytes.size {
     bit_at(oriented(is_descending, bytes), i) == (bit_at(bytes, i) != is_descending)
-  } by {
-    complement_flips_bits(bytes[i / 8])
   }
-}
-
-pub proof fn orienting_keeps_prefixes(is_descending: Bool, a: [u8], b: [u8]) {
-  claim a.starts_with(oriented(is_descending, b)) == oriented(is_descending, a).starts_with(b)
-  claim oriented(is_descending, b).starts_with(a) == b.starts_with(oriented(is_descending, a))
-}
-
-proof fn complement_flips_bits(byte: u8) {
-  claim every k in 0..8 { has_bit(u8(0xff - byte), k) != has_bit(byte, k) } by bits
 }
 
 pub proof fn agreeing_bits_have_no_order(a: [Bool], b: [Bool]) {
