@@ -81,7 +81,7 @@ Intervals are always in true values, with the lower end first, whatever the dire
 Keys don't say which kind of column they're from. Reading one with the wrong direction may fail, or may give the wrong sign.
 
 ## Speed
-These are for random fractions on one core of a server, from bench/speed.stet and test/large.stet. The first three rows use `append_ints` and `decode_ints`.
+These are for random fractions on one core of a server, from bench/speed.stet and test/large.stet. The first three rows use `append_ints` and `decode_ints`, and a descending column adds a few nanoseconds to those.
 
 | Numerator and denominator | Key | Encode | Decode |
 |-|-:|-:|-:|
@@ -92,7 +92,7 @@ These are for random fractions on one core of a server, from bench/speed.stet an
 | 4,096 bits | 1.1 KB | 25 µs | 15 µs |
 | A million bits | 272 KB | 0.3 s | 0.25 s |
 
-For long keys, the time of `encode`, `decode` and `bounds` grows with the square of the size, so limit the size of any that you don't trust. A key of 1 MB can take 7 s to decode.
+For long keys, the time of `encode`, `decode`, `read`, `bounds` and `scan` grows with the square of the size, so limit the size of any that you don't trust. A key of 1 MB can take 7 s to decode.
 
 Raising `max_missing_bits` has a cost too, since the bits that `bounds` fills in take part in all of its arithmetic. At 2^24, a prefix of 24 bytes can need 14 MB of memory, and one of 30 KB can take 2.5 s, where the default takes 10 ms.
 
@@ -108,16 +108,25 @@ These hold for the code that you call, and for fractions and bytes of any size. 
 - `key_size` finds the end of any key, whatever follows it. `decode_ints` fails with `BadKey` exactly when the bytes aren't a key. Neither allocates.
 - `separator` succeeds exactly when `left < right`. Its result is a prefix of `right` that's above `left`, and no shorter bytes would do.
 - `Fraction.compare` and `Bounds.contains` follow the numerical order.
-- No input makes any call in the table panic or loop forever. Every index and sum in the package is proved safe.
+- No input makes any call in either table panic or loop forever. Every index and sum in the package is proved safe.
+
+These hold in all four kinds of column. proved.stet states the main ones in terms of the calls alone.
+- A scan finds an entry that has its leading bytes exactly when the entry's value is in the interval, whatever follows the key. It never finds a null, and `scan_nulls` finds just the nulls. Neither finds any bytes that don't start with its leading ones.
+- A scan's start is never above its end, and they're equal exactly when the interval holds no value.
+- A column writes the bytes that the table gives, and keeps what was in the buffer. A denominator of 0 is the only failure, and changes nothing.
+- Entries with the same leading bytes sort in the column's order, with nulls at the end that it names, whatever follows their keys. So a separator sends every search to the correct page. Equal values have the same key.
+- `read` returns each value in lowest terms, or null, with its key's size, whatever follows the key. `read_ints` does that whenever both parts fit in Ints, and doesn't allocate. Both accept only bytes that start with what the column writes.
+- A column's `bounds` accepts an entry that's cut anywhere, and contains its value or null, whatever `max_missing_bits` is. The same goes for the column's part of a separator, and the entry on its right. A whole key gives just its value, null gives null alone, and no bytes give any value or null.
 
 The proofs stop at these points:
 - They assume the claims of Stet's `big` and std, which are proved separately.
-- They don't cover running out of memory, or how long a call takes. For `encode`, `append`, `decode` and `bounds`, they don't cover running out of stack either, since `big` recurses on the halves of a long number.
+- They don't cover running out of memory, or how long a call takes. For `encode`, `append`, `decode`, `read`, `bounds`, `scan`, `compare` and `contains`, they don't cover running out of stack either, since `big` recurses on the halves of a long number.
 - `stet add` says that 4 loops may not terminate, because it doesn't prove claims. `stet prove deps` shows that they do.
 
 ## What's only tested
 - Bounds are as tight as possible, and `bounds` fails for bytes that no entry starts with. Values just inside and outside the bounds are tried for every prefix of two bytes, and at every cut of generated keys. An interval that was too wide would pass the proofs.
 - Damaged bytes don't make a reader allocate for data that isn't there. `bounds` fills in at most `max_missing_bits` of a cut term, and never more than 2^24 bits (2 MiB). This is tried on headers that announce enormous terms.
 - src/format.stet is the format that's described at the top of fractionkey.stet, so stored keys keep their meaning. The encoders are compared with keys that were worked by hand, and with a separate plain encoder.
-- The bytes after a key cost `bounds` no time. This is tried on an entry of 64 MB.
+- A column's bounds are the same as those of the ascending key, and bytes that it refuses give the same `BadKey` as their ascending form. This is tried for every two bytes, and at every cut and flipped bit of generated entries.
+- The bytes after a key cost `bounds`, `read` and `read_ints` no time. This is tried on an entry of 64 MB.
 - Which `BadKey` a failure gives, including that `bounds` never gives `trailing_bytes`. Also how values and failures print, and how short keys are.
