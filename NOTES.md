@@ -1,7 +1,10 @@
 # Notes
-An *entry* is a key with any bytes after it, or none. In an index, it may have other columns before the key too, which are its *leading bytes*.
+## Open questions
+- Is it right that resuming never widens a scan? The ticket says that the new scan starts just above the position, or ends at it. If the position is before the scan's start (or, going backwards, past its end), that would find rows that the query didn't ask for, such as another shop's, and a client can send any position. That breaks rule 9, so such a position leaves the scan as it was.
 
 ## Rules that must always hold
+An *entry* is a key with any bytes after it, or none. In an index, it may have other columns before the key too, which are its *leading bytes*.
+
 1. Comparing two keys as bytes gives the order of their values, including negative values and whole numbers.
 2. Equal fractions have the same key, however they were written.
 3. A key decodes to exactly the value that it was made from.
@@ -10,8 +13,9 @@ An *entry* is a key with any bytes after it, or none. In an index, it may have o
 6. A separator never sends a search to the wrong page.
 7. Damaged bytes never crash a reader, or make it allocate for data that isn't there, beyond the bits that `bounds` fills in, which are never more than 2^24 (2 MiB).
 8. The separator of any two entries in order, tied or not, has bounds that contain the value of the one on the right.
-9. A scan finds exactly the entries that have its leading bytes and a value that it asked for, whatever follows their keys.
+9. A scan finds exactly the entries that have its leading bytes and a value that it asked for, whatever follows their keys. Resuming it finds exactly those of them that are after the position, or before it, whatever bytes the position has.
 10. In every kind of column, byte order is the column's order, each value and null has one key that reads back exactly, and rules 5 to 8 hold.
+11. Reading a scan in batches of any size, each resumed from the last entry read, gives each of its entries once and in order, forwards or backwards.
 
 ## Other rules
 - A denominator may be negative, and the decoded fraction then has the sign on its numerator.
@@ -28,4 +32,7 @@ An *entry* is a key with any bytes after it, or none. In an index, it may have o
 - A cut or noncanonical key in a column fails for the same reason as its ascending form. Any first byte below 0x08 or above 0xf7, other than the column's own null, fails with `no_terms`.
 - A column's bounds are in true values, lower end first. They're the interval that the ascending key gives when it's cut to the same size, with the same `max_missing_bits`. For the column's null they're null alone, and for no bytes they're any value or null.
 - A scan's interval is in true values, whatever the direction, and its fractions needn't be in lowest terms. It never finds a null, even if it's unbounded. The nulls have a scan of their own.
-- A scan's start is never above its end. They're equal exactly when the interval holds no value, which isn't a failure. Their exact bytes aren't promised.
+- A scan's start is never above its end. For a column's scan of an interval, they're equal exactly when that holds no value, which isn't a failure. Their exact bytes aren't promised.
+- Any scan can be resumed, including one that has been already, and the scan that was given doesn't change. `after` keeps its end, and `before` keeps its start. Both go by the index's byte order, whatever the column's direction.
+- A position is any bytes, and isn't decoded. If it's at or past the far end, the resumed scan's start equals its end, which isn't a failure.
+- A resumed scan never finds an entry that equals the position. So rule 11 is for an index whose entries all differ, as they do if each ends with its row number.
