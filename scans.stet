@@ -8,6 +8,19 @@ pub data Scan { start: List<u8>, end: List<u8> }
 
 pub spec fn Scan.finds(self, entry: [u8]) -> Bool { not entry.less(@start) and entry.less(@end) }
 
+// Returns the scan that finds those of this one's entries that are above `position` in byte order.
+// That's usually the last entry that was read, but it can be any bytes. If it's at or past the end,
+// the start equals the end.
+pub fn Scan.after(self, position: [u8]) -> Scan {
+  if position >= @end { return Scan { start: @end, end: @end } }
+
+  // A client can send any position, and mustn't get entries from outside its query.
+  if position < @start { return self }
+
+  // No bytes come between the position and the position with a zero on the end.
+  Scan { start: position + [0], end: @end }
+}
+
 // Returns the scan that finds the entries that start with `leading`, and then have a value in
 // `interval` in this column. It never finds a null. The interval is in true values, whatever the
 // column's direction, and if it holds none then the start equals the end.

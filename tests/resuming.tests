@@ -1,0 +1,90 @@
+import codec
+import fractionkey { Bounds, Column, Fraction, Scan }
+import ./columns { hex }
+
+const ratio = Column { direction: :descending, nulls: :last }
+
+// Each entry has a shop, a ratio and a row number. The ratios are -41/12 in shop 6; 355/113, 1/2
+// twice, 2/5, 1/3 and null twice in shop 7; and 2/5 in shop 8.
+const sample_index = """
+  06e1c7ff0007 071f62ffff0005 07607f0001 07607f0008 0763ff0006 07687f0003 07fe0004 07fe000a
+  0863ff0002
+  """
+
+// Shop 7, ratio above 1/3 and at most 1/2.
+fn query() -> Scan {
+  ratio.scan([7], Bounds {
+    lower: :exclusive(Fraction.from_ints(1, 3)),
+    upper: :inclusive(Fraction.from_ints(1, 2)),
+  })
+}
+
+// Does what an engine would.
+fn found(entries: [List<u8>], scan: Scan) -> List<List<u8>> {
+  expect scan.start <= scan.end
+  entries.filter(entry => scan.start <= entry and entry < scan.end)
+}
+
+// What a scan finds in the sample index, with any more entries added to that.
+fn finds(scan: Scan, added: Str = "") -> Text {
+  entries = "{sample_index} {added}".words().map(word => hex(word)).sorted()
+  found(entries, scan).map(entry => codec.hex(entry)).join(" ")
+}
+
+test "after an entry, a scan finds the rest, including those that tie with it" {
+  expect finds(query()) == "07607f0001 07607f0008 0763ff0006"
+  expect finds(query().after(hex("07607f0001"))) == "07607f0008 0763ff0006"
+  expect finds(query().after(hex("07607f0008"))) == "0763ff0006"
+  expect finds(query().after(hex("0763ff0006"))) == ""
+}
+
+test "a position needn't be in the index, or hold a whole key" {
+  expect finds(query().after(hex("07607f0005"))) == "07607f0008 0763ff0006"
+  expect finds(query().after(hex("0761"))) == "0763ff0006"
+}
+
+test "an entry that's the position with more bytes on the end comes after it" {
+  added = "07607f000100 07607f00ff 07607f00ff00"
+  expect finds(query().after(hex("07607f0001")), added)
+    == "07607f000100 07607f0008 07607f00ff 07607f00ff00 0763ff0006"
+  expect finds(query().after(hex("07607f00ff")), added) == "07607f00ff00 0763ff0006"
+}
+
+test "a position at or past the far end leaves the start equal to the end" {
+  end = query().end
+  expect query().after(each(hex("0863ff0002"), hex("ff"), end)) == Scan { start: end, end }
+}
+
+test "a position on the near side of a scan doesn't widen it" {
+  expect query().after(hex(each("", "06", "06e1c7ff0007", "071f62ffff0005"))) == query()
+}
+
+test "a scan of the nulls can be resumed" {
+  expect finds(ratio.scan_nulls([7]).after(hex("07fe0004"))) == "07fe000a"
+}
+
+// All the strings of up to `max_size` bytes that are made of the two least and two greatest bytes.
+fn short_strings(max_size: Int) -> List<List<u8>> {
+  var strings: List<List<u8>> = [[]]
+  if max_size == 0 { return strings }
+  for first in hex("0001feff") {
+    for rest in short_strings(max_size - 1) { strings.push([first] + rest) }
+  }
+
+  strings
+}
+
+test "every short scan is resumed exactly, from every short position" {
+  entries = short_strings(3)
+  for start in short_strings(2) {
+    for end in short_strings(2).filter(other => start <= other) {
+      scan = Scan { start, end }
+      all = found(entries, scan)
+      for position in entries {
+        after = scan.after(position)
+        expect found(entries, after) == all.filter(entry => entry > position)
+        expect after.end == end
+      }
+    }
+  }
+}
