@@ -12,13 +12,17 @@ pub spec fn Scan.finds(self, entry: [u8]) -> Bool { not entry.less(@start) and e
 // That's usually the last entry that was read, but it can be any bytes. If it's at or past the end,
 // the start equals the end.
 pub fn Scan.after(self, position: [u8]) -> Scan {
-  if position >= @end { return Scan { start: @end, end: @end } }
+  // A client can send any position, so it may only narrow the scan. The least bytes above it are
+  // those with a zero on the end.
+  start = if position < @start { @start } else { position + [0] }
+  Scan { start: if start < @end { start } else { @end }, end: @end }
+}
 
-  // A client can send any position, and mustn't get entries from outside its query.
-  if position < @start { return self }
-
-  // No bytes come between the position and the position with a zero on the end.
-  Scan { start: position + [0], end: @end }
+// Like `after`, but for the entries below `position`, for an engine that reads backwards. If it's
+// at or below the start, the end equals the start.
+pub fn Scan.before(self, position: [u8]) -> Scan {
+  end = if position < @end { position } else { @end }
+  Scan { start: @start, end: if @start < end { end } else { @start } }
 }
 
 // Returns the scan that finds the entries that start with `leading`, and then have a value in

@@ -38,9 +38,16 @@ test "after an entry, a scan finds the rest, including those that tie with it" {
   expect finds(query().after(hex("0763ff0006"))) == ""
 }
 
+test "before an entry, a scan finds the earlier ones, including those that tie with it" {
+  expect finds(query().before(hex("0763ff0006"))) == "07607f0001 07607f0008"
+  expect finds(query().before(hex("07607f0008"))) == "07607f0001"
+  expect finds(query().before(hex("07607f0001"))) == ""
+}
+
 test "a position needn't be in the index, or hold a whole key" {
   expect finds(query().after(hex("07607f0005"))) == "07607f0008 0763ff0006"
   expect finds(query().after(hex("0761"))) == "0763ff0006"
+  expect finds(query().before(hex("0761"))) == "07607f0001 07607f0008"
 }
 
 test "an entry that's the position with more bytes on the end comes after it" {
@@ -48,19 +55,31 @@ test "an entry that's the position with more bytes on the end comes after it" {
   expect finds(query().after(hex("07607f0001")), added)
     == "07607f000100 07607f0008 07607f00ff 07607f00ff00 0763ff0006"
   expect finds(query().after(hex("07607f00ff")), added) == "07607f00ff00 0763ff0006"
+  expect finds(query().before(hex("07607f000100")), added) == "07607f0001"
 }
 
 test "a position at or past the far end leaves the start equal to the end" {
-  end = query().end
+  (start, end) = (query().start, query().end)
   expect query().after(each(hex("0863ff0002"), hex("ff"), end)) == Scan { start: end, end }
+  expect query().before(each(hex("06e1c7ff0007"), hex(""), start)) == Scan { start, end: start }
 }
 
 test "a position on the near side of a scan doesn't widen it" {
   expect query().after(hex(each("", "06", "06e1c7ff0007", "071f62ffff0005"))) == query()
+  expect query().before(hex(each("07687f0003", "07fe000a", "0863ff0002", "ff"))) == query()
 }
 
 test "a scan of the nulls can be resumed" {
   expect finds(ratio.scan_nulls([7]).after(hex("07fe0004"))) == "07fe000a"
+  expect finds(ratio.scan_nulls([7]).before(hex("07fe000a"))) == "07fe0004"
+}
+
+test "a scan can be resumed again, and the one that was given doesn't change" {
+  whole = ratio.scan([7], Bounds { lower: :unbounded, upper: :unbounded })
+  rest = whole.after(hex("07607f0001"))
+  expect finds(rest.before(hex("07687f0003"))) == "07607f0008 0763ff0006"
+  expect finds(rest) == "07607f0008 0763ff0006 07687f0003"
+  expect finds(whole) == "071f62ffff0005 07607f0001 07607f0008 0763ff0006 07687f0003"
 }
 
 // All the strings of up to `max_size` bytes that are made of the two least and two greatest bytes.
@@ -81,10 +100,18 @@ test "every short scan is resumed exactly, from every short position" {
       scan = Scan { start, end }
       all = found(entries, scan)
       for position in entries {
-        after = scan.after(position)
+        (after, before) = (scan.after(position), scan.before(position))
         expect found(entries, after) == all.filter(entry => entry > position)
-        expect after.end == end
+        expect found(entries, before) == all.filter(entry => entry < position)
+        expect after.end == end and before.start == start
       }
     }
   }
+}
+
+test "a scan that was built the wrong way round resumes to one that's empty" {
+  scan = Scan { start: [8], end: [6] }
+  position = hex(each("05", "06", "07", "08", "09"))
+  expect scan.after(position) == Scan { start: [6], end: [6] }
+  expect scan.before(position) == Scan { start: [8], end: [8] }
 }
