@@ -1,4 +1,5 @@
-// Scans a large index, and tries each column call on a very long entry and a very long fraction.
+// Scans a large index, whole and in batches, and tries each column call on a very long entry and a
+// very long fraction.
 
 import big { Nat }
 import fractionkey { Bounds, Column, Direction, Fraction, Nulls, Scan }
@@ -11,11 +12,32 @@ fn check(is_true: Bool, rule: Str) {
 // A gear with no driving teeth has no ratio.
 data Gear { shop: u8, driven: Int, driving: Int }
 
-// Returns the row numbers that an engine would read, in order of row.
-fn rows_in(entries: [List<u8>], scan: Scan) -> List<Int> {
+fn found(entries: [List<u8>], scan: Scan) -> [List<u8>] {
   first = entries.partition_point(entry => entry < scan.start)
   end = entries.partition_point(entry => entry < scan.end)
-  entries[first..end].map(entry => Int(entry.load_be32(entry.size - 4))).sorted()
+  entries[first..end]
+}
+
+// Returns the row numbers that an engine would read, in order of row.
+fn rows_in(entries: [List<u8>], scan: Scan) -> List<Int> {
+  found(entries, scan).map(entry => Int(entry.load_be32(entry.size - 4))).sorted()
+}
+
+fn read_in_batches(entries: [List<u8>], query: Scan, size: Size) {
+  all = found(entries, query)
+  var forwards = query, backwards = query
+  for done in 0..all.size by size {
+    next = found(entries, forwards).first_items(size)
+    check(next == all[done..].first_items(size), "a batch starts where the last one stopped")
+    forwards = forwards.after(next[next.size - 1])
+
+    previous = found(entries, backwards).last_items(size)
+    check(previous == all[..all.size - done].last_items(size), "so does one that's read backwards")
+    backwards = backwards.before(previous[0])
+  }
+
+  check(found(entries, forwards).is_empty(), "nothing is left after the last batch")
+  check(found(entries, backwards).is_empty(), "nothing is left before the first batch")
 }
 
 fn rows_where(gears: [Gear], is_wanted: fn(Gear) -> Bool) -> List<Int> {
@@ -47,6 +69,7 @@ fn scan_gears(column: Column) {
   entries.sort()
   nulls = rows_where(gears, gear => gear.shop == 7 and gear.driving == 0)
   check(rows_in(entries, column.scan_nulls([7])) == nulls, "a scan finds just the nulls")
+  read_in_batches(entries, column.scan_nulls([7]), 100)
 
   // Each interval is above a/b and at most c/d.
   for (a, b, c, d) in [(1, 3, 1, 2), (1, 1, 9, 8), (9, 8, 22, 7), (0, 1, 100, 10), (2, 1, 1, 1)] {
@@ -63,6 +86,7 @@ fn scan_gears(column: Column) {
     })
 
     check(rows_in(entries, column.scan([7], interval)) == wanted, "a scan finds just its rows")
+    for size in [1, 100] { read_in_batches(entries, column.scan([7], interval), size) }
   }
 }
 
@@ -82,6 +106,16 @@ fn skip_what_follows(column: Column) {
     check(column.bounds(bytes).contains(value), "a long entry's bounds contain its value")
     check(Clock.monotonic() - start < 20s, "the bytes after a key cost no time")
   }
+}
+
+fn resume_from_a_long_entry(column: Column) {
+  var entry = List<u8>()
+  column.append_ints(edit entry, 22, 7)
+  entry.grow_by(64_000_000, 0xff)
+  entries = [entry[..entry.size - 1] + [0xfe], entry, entry + [0]]
+  scan = column.scan([], Bounds { lower: :unbounded, upper: :unbounded })
+  check(found(entries, scan.after(entry)) == entries[2..], "a scan resumes after a long entry")
+  check(found(entries, scan.before(entry)) == entries[..1], "a scan resumes before a long entry")
 }
 
 fn use_a_million_bits(column: Column) {
@@ -107,6 +141,7 @@ fn main() {
   for direction in Direction.all {
     for nulls in Nulls.all { scan_gears(Column { direction, nulls }) }
     skip_what_follows(Column { direction })
+    resume_from_a_long_entry(Column { direction })
     use_a_million_bits(Column { direction })
   }
 }

@@ -1,6 +1,8 @@
 import codec
 import fractionkey { Bounds, Column, Fraction, Scan }
+import random
 import ./columns { hex }
+import ./samples
 
 const ratio = Column { direction: :descending, nulls: :last }
 
@@ -114,4 +116,62 @@ test "a scan that was built the wrong way round resumes to one that's empty" {
   position = hex(each("05", "06", "07", "08", "09"))
   expect scan.after(position) == Scan { start: [6], end: [6] }
   expect scan.before(position) == Scan { start: [8], end: [8] }
+}
+
+// Reads a scan to its end, in batches whose sizes come round in turn. An engine may keep the
+// resumed scan between batches, or resume the query's own scan each time.
+fn read_in_batches(
+  entries: [List<u8>],
+  whole: Scan,
+  sizes: [Int],
+  is_backwards: Bool,
+  keeps_the_scan: Bool,
+) -> List<List<u8>> {
+  var scan = whole, seen = List<List<u8>>()
+  for turn in 0..=entries.size {
+    left = if is_backwards { found(entries, scan).reversed() } else { found(entries, scan) }
+    batch = left.first_items(sizes[turn % sizes.size])
+    position = batch.last() else return seen
+    seen.extend(batch)
+    from = if keeps_the_scan { scan } else { whole }
+    scan = if is_backwards { from.before(position) } else { from.after(position) }
+  }
+
+  panic("there were more batches than entries")
+}
+
+test "batches of any size give each entry once and in order, in every kind of column" (seed: Int) {
+  column = each(columns.all())
+  var rng = random.new(seed)
+
+  // There are few values, so many rows tie, and some entries are prefixes of others.
+  values: List<Fraction?> = [
+    none,
+    Fraction.from_ints(9, 8),
+    Fraction.from_ints(355, 113),
+    samples.fraction(edit rng, 6),
+  ]
+  endings = short_strings(2)
+  var entries = List<List<u8>>()
+  for _ in 0..80 {
+    key = columns.key(column, values[rng.below(values.size)])
+    entries.push_unique([u8(rng.between(6, 8))] + key + endings[rng.below(endings.size)])
+  }
+
+  entries.sort()
+  sizes = List.filled_by(1 + rng.below(3), _ => 1 + rng.below(8))
+  limit = Fraction.from_ints(9, 8)
+  for scan in [
+    column.scan_nulls([7]),
+    column.scan([7], Bounds { lower: :unbounded, upper: :unbounded }),
+    column.scan([7], Bounds { lower: :exclusive(limit), upper: :unbounded }),
+    column.scan([7], Bounds { lower: :inclusive(limit), upper: :inclusive(limit) }),
+  ] {
+    all = found(entries, scan)
+    for keeps_the_scan in [false, true] {
+      expect read_in_batches(entries, scan, sizes, is_backwards: false, keeps_the_scan) == all
+      expect read_in_batches(entries, scan, sizes, is_backwards: true, keeps_the_scan)
+        == all.reversed()
+    }
+  }
 }
