@@ -21,7 +21,7 @@ fn main() {
 }
 ```
 
-examples/gear_index.stet is a small index with row numbers, pages and scans. Build it with `stet build examples/gear_index.stet -o tmp/gears`, and run tmp/gears.
+examples/gear_index.stet is a small index with row numbers, pages, scans and batches. Build it with `stet build examples/gear_index.stet -o tmp/gears`, and run tmp/gears.
 
 An *entry* is a key with any bytes after it, such as a row number, or with none.
 
@@ -79,6 +79,52 @@ fn main() {
 Intervals are always in true values, with the lower end first, whatever the direction. A scan's start is never above its end. They're equal if the interval holds no value, as when its ends are the wrong way round. `separator` works on the entries of any column.
 
 Keys don't say which kind of column they're from. Reading one with the wrong direction may fail, or may give the wrong sign.
+
+## Reading in batches
+To carry on from where a batch stopped, resume the scan from the last entry that was read. That neither repeats its row nor loses the rows that tie with it.
+
+```stet
+import local/fractionkey { Bounds, Column, Scan }
+
+// Your engine does this part.
+fn read_batch(index: [List<u8>], scan: Scan, size: Size) -> [List<u8>] {
+  first = index.partition_point(entry => entry < scan.start)
+  end = index.partition_point(entry => entry < scan.end)
+  index[first..end].first_items(size)
+}
+
+fn main() {
+  ratio = Column {}
+  var index = List<List<u8>>()
+  for row in 0..5 {
+    var entry: List<u8> = [7]
+    ratio.append_ints(edit entry, 1, 2)
+    entry.put_be16(u16(row))
+    index.push(entry)
+  }
+
+  query = ratio.scan([7], Bounds { lower: :unbounded, upper: :unbounded })
+  var scan = query
+  loop {
+    batch = read_batch(index, scan, 2)
+    position = batch.last() else break
+    rows = batch.map(entry => entry.load_be16(entry.size - 2))
+    Console.print("{rows}")  // [0, 1], then [2, 3], then [4]
+    scan = query.after(position)
+  }
+}
+```
+
+| A scan's call | What it does |
+|-|-|
+| `after(position)` | Returns the scan of its entries that are above the position, with the same end |
+| `before(position)` | Returns the scan of its entries that are below the position, with the same start, for an engine that reads backwards |
+
+Both go by the index's byte order, whatever the column's direction, and work on any scan. A position is any bytes, so its row may have been deleted since. If it's at or past the far end, the new scan's start equals its end.
+
+Resuming only ever narrows a scan, so no position that a client sends can find entries outside its query. That also means that to turn back, you resume the query's own scan: the previous batch is at the end of `query.before(first)`, where `first` is this batch's least entry.
+
+Neither call finds an entry that equals the position. So make your entries all differ, as by ending each with its row number, or a batch that stops between two identical ones loses the second.
 
 ## Speed
 These are for random fractions on one core of a server, from bench/speed.stet and test/large.stet. The first three rows use `append_ints` and `decode_ints`, and a descending column adds a few nanoseconds to those.

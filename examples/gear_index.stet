@@ -19,6 +19,7 @@ const gears: List<(u8, (Int, Int)?)> = [
 
 const ratio = Column { direction: :descending, nulls: :last }
 const page_size = 3
+const batch_size = 3
 
 fn main() {
   // Each entry ends with a row number, so that equal ratios can both be in the index.
@@ -57,6 +58,9 @@ fn main() {
   Console.print("\nShop 7, with no ratio:")
   print_found(entries, ratio.scan_nulls([7]))
 
+  Console.print("\nShop 7, with any ratio, in batches:")
+  print_batches(entries, ratio.scan([7], Bounds { lower: :unbounded, upper: :unbounded }))
+
   Console.print("\nEach byte of a key narrows its value:")
   key = fractionkey.encode_ints(355, 113)
   for size in 1..=key.size {
@@ -64,10 +68,25 @@ fn main() {
   }
 }
 
-fn print_found(entries: [List<u8>], scan: Scan) {
+fn found(entries: [List<u8>], scan: Scan) -> [List<u8>] {
   first = entries.partition_point(entry => entry < scan.start)
   end = entries.partition_point(entry => entry < scan.end)
-  for entry in entries[first..end] { print_entry(entry) }
+  entries[first..end]
+}
+
+fn print_found(entries: [List<u8>], scan: Scan) {
+  for entry in found(entries, scan) { print_entry(entry) }
+}
+
+fn print_batches(entries: [List<u8>], query: Scan) {
+  var scan = query
+  loop {
+    batch = found(entries, scan).first_items(batch_size)
+    position = batch.last() else return
+    for entry in batch { print_entry(entry) }
+    Console.print("-- resume after {codec.hex(position)}")
+    scan = query.after(position)
+  }
 }
 
 fn print_entry(entry: [u8]) {
