@@ -12,17 +12,34 @@ pub spec fn Scan.finds(self, entry: [u8]) -> Bool { not entry.less(@start) and e
 // That's usually the last entry that was read, but it can be any bytes. If it's at or past the end,
 // the start equals the end.
 pub fn Scan.after(self, position: [u8]) -> Scan {
+  claim never panics
+  claim terminates
+  claim result.start <= result.end and result.end == @end
+  claim if position >= @end { result.start == result.end }
+  claim every entry: [u8] {
+    result.finds(entry) == (@finds(entry) and position.less(entry))
+  }
+
   // A client can send any position, so it may only narrow the scan. The least bytes above it are
   // those with a zero on the end.
-  start = if position < @start { @start } else { position + [0] }
-  Scan { start: if start < @end { start } else { @end }, end: @end }
+  start = if position < @start { copy @start } else { position + [0] }
+  proof order.zero_comes_next(position)
+  Scan { start: if start < @end { start } else { copy @end }, end: copy @end }
 }
 
 // Like `after`, but for the entries below `position`, for an engine that reads backwards. If it's
 // at or below the start, the end equals the start.
 pub fn Scan.before(self, position: [u8]) -> Scan {
+  claim never panics
+  claim terminates
+  claim result.start <= result.end and result.start == @start
+  claim if position <= @start { result.start == result.end }
+  claim every entry: [u8] {
+    result.finds(entry) == (@finds(entry) and entry.less(position))
+  }
+
   end = if position < @end { position } else { @end }
-  Scan { start: @start, end: if @start < end { end } else { @start } }
+  Scan { start: copy @start, end: copy (if @start < end { end } else { @start }) }
 }
 
 // Returns the scan that finds the entries that start with `leading`, and then have a value in
