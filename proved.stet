@@ -2,7 +2,8 @@
 // src/format.stet could leave each function's own claims true, but not these.
 
 import ./fractionkey {
-  Bounds, Column, Fraction, bounds, decode, decode_ints, encode, encode_ints, key_size, separator,
+  Bounds, Column, Fraction, Scan, bounds, decode, decode_ints, encode, encode_ints, key_size,
+  separator,
 }
 import ./src/format
 import ./src/spec/head as heads
@@ -316,4 +317,139 @@ pub proof fn scans_stay_in_their_place(
   claim scan.start <= scan.end and nulls.start <= nulls.end
   claim entry < scan.start or scan.end <= entry
   claim entry < nulls.start or nulls.end <= entry
+}
+
+// Resuming a scan.
+
+fn is_in(scan: Scan, entry: [u8]) -> Bool { scan.start <= entry and entry < scan.end }
+
+// Whatever position a client sends, it gets nothing from outside its query. And the only entry of
+// the query that it can reach in neither direction is the position itself.
+pub proof fn positions_only_divide_a_scan(query: Scan, position: [u8], entry: [u8]) {
+  spec (is_after, is_before) =
+    (is_in(query.after(position), entry), is_in(query.before(position), entry))
+
+  claim (is_after or is_before) == (is_in(query, entry) and entry != position)
+  claim not (is_after and is_before)
+}
+
+// The entries are in order, and no two are the same.
+spec fn is_index(entries: [List<u8>]) -> Bool {
+  every i in 0..entries.size {
+    every j in 0..i { entries[j].less(entries[i]) }
+  }
+}
+
+spec fn found_in(index: [List<u8>], scan: Scan) -> [List<u8>] {
+  index.filter(entry => scan.finds(entry))
+}
+
+// Does what an engine would.
+fn read(index: [List<u8>], scan: Scan) -> List<List<u8>> {
+  claim result == found_in(index, scan)
+
+  index.filter(entry => is_in(scan, entry))
+}
+
+// Batches of any sizes, each resumed from the last entry read, give the query's entries once and in
+// order, until the sizes or the entries run out. The engine may resume the query's own scan, or the
+// one that it resumed last time.
+pub fn read_forwards(
+  index: [List<u8>],
+  query: Scan,
+  sizes: [Size],
+  keeps_the_scan: Bool,
+) -> List<List<u8>> {
+  proved require is_index(index)
+
+  spec all = found_in(index, query)
+
+  claim result == all[..min(sizes.sum(), all.size)]
+
+  var scan = query, seen = List<List<u8>>()
+  for turn, size in sizes {
+    invariant seen == all[..min(sizes[..turn].sum(), all.size)]
+    invariant found_in(index, scan) == all[seen.size..]
+
+    left = read(index, scan)
+    batch = left.first_items(size)
+    position = batch.last() else continue
+    seen.extend(batch)
+    from = if keeps_the_scan { scan } else { query }
+    rest = from.after(position)
+    proof {
+      found_entries_are_in_order(index, from)
+      at = if keeps_the_scan { batch.size - 1 } else { seen.size - 1 }
+      narrowing_keeps_a_run(index, from, rest, at + 1, found_in(index, from).size)
+    }
+
+    scan = rest
+  }
+
+  seen
+}
+
+// The same from the far end. Each batch is put before those that were read earlier.
+pub fn read_backwards(
+  index: [List<u8>],
+  query: Scan,
+  sizes: [Size],
+  keeps_the_scan: Bool,
+) -> List<List<u8>> {
+  proved require is_index(index)
+
+  spec all = found_in(index, query)
+
+  claim result == all[max(all.size - sizes.sum(), 0)..]
+
+  var scan = query, seen = List<List<u8>>()
+  for turn, size in sizes {
+    invariant seen == all[max(all.size - sizes[..turn].sum(), 0)..]
+    invariant found_in(index, scan) == all[..all.size - seen.size]
+
+    left = read(index, scan)
+    batch = left.last_items(size)
+    position = batch.first() else continue
+    seen = batch + seen
+    from = if keeps_the_scan { scan } else { query }
+    rest = from.before(position)
+    proof {
+      found_entries_are_in_order(index, from)
+      narrowing_keeps_a_run(index, from, rest, 0, left.size - batch.size)
+    }
+
+    scan = rest
+  }
+
+  seen
+}
+
+proof fn found_entries_are_in_order(index: [List<u8>], scan: Scan) {
+  require is_index(index)
+
+  claim is_index(found_in(index, scan))
+  decreases index.size
+
+  if index.size > 0 { found_entries_are_in_order(index[..index.size - 1], scan) }
+}
+
+proof fn narrowing_keeps_a_run(index: [List<u8>], wide: Scan, narrow: Scan, first: Int, end: Int) {
+  spec all = found_in(index, wide)
+
+  require 0 <= first <= end <= all.size
+  require every entry: [u8] {
+    if narrow.finds(entry) { wide.finds(entry) }
+  }
+
+  require every i in 0..all.size { narrow.finds(all[i]) == (first <= i < end) }
+
+  claim found_in(index, narrow) == all[first..end]
+
+  decreases index.size
+
+  if index.size > 0 {
+    front = index[..index.size - 1]
+    size = found_in(front, wide).size
+    narrowing_keeps_a_run(front, wide, narrow, min(first, size), min(end, size))
+  }
 }
