@@ -367,8 +367,7 @@ pub fn read_forwards(
   claim result == all[..min(sizes.sum(), all.size)]
 
   var scan = query, seen = List<List<u8>>()
-  for turn, size in sizes {
-    invariant seen == all[..min(sizes[..turn].sum(), all.size)]
+  for size in sizes {
     invariant found_in(index, scan) == all[seen.size..]
 
     left = read(index, scan)
@@ -403,8 +402,7 @@ pub fn read_backwards(
   claim result == all[max(all.size - sizes.sum(), 0)..]
 
   var scan = query, seen = List<List<u8>>()
-  for turn, size in sizes {
-    invariant seen == all[max(all.size - sizes[..turn].sum(), 0)..]
+  for size in sizes {
     invariant found_in(index, scan) == all[..all.size - seen.size]
 
     left = read(index, scan)

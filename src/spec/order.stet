@@ -43,9 +43,7 @@ proof fn byte_after_front(front: [u8], byte: u8, entry: [u8]) {
 }
 
 pub proof fn zero_comes_next(bytes: [u8]) {
-  claim every entry: [u8] { entry.less(bytes + [0]) == not bytes.less(entry) } by {
-    byte_after_front(bytes, 0, entry)
-  }
+  claim every entry: [u8] { entry.less(bytes + [0]) == not bytes.less(entry) }
 }
 
 pub proof fn keys_order_entries(leading: [u8], a: [u8], b: [u8], a_entry: [u8], b_entry: [u8]) {
