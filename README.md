@@ -154,15 +154,20 @@ These hold for the code that you call, and for fractions and bytes of any size. 
 - `key_size` finds the end of any key, whatever follows it. `decode_ints` fails with `BadKey` exactly when the bytes aren't a key. Neither allocates.
 - `separator` succeeds exactly when `left < right`. Its result is a prefix of `right` that's above `left`, and no shorter bytes would do.
 - `Fraction.compare` and `Bounds.contains` follow the numerical order.
-- No input makes any call in either table panic or loop forever. Every index and sum in the package is proved safe.
+- No input makes any call in the tables above panic or loop forever. Every index and sum in the package is proved safe.
 
 These hold in all four kinds of column. proved.stet states the main ones in terms of the calls alone.
 - A scan finds an entry that has its leading bytes exactly when the entry's value is in the interval, whatever follows the key. It never finds a null, and `scan_nulls` finds just the nulls. Neither finds any bytes that don't start with its leading ones.
-- A scan's start is never above its end, and they're equal exactly when the interval holds no value.
+- The start of a column's scan is never above its end, and they're equal exactly when the interval holds no value.
 - A column writes the bytes that the table gives, and keeps what was in the buffer. A denominator of 0 is the only failure, and changes nothing.
 - Entries with the same leading bytes sort in the column's order, with nulls at the end that it names, whatever follows their keys. So a separator sends every search to the correct page. Equal values have the same key.
 - `read` returns each value in lowest terms, or null, with its key's size, whatever follows the key. `read_ints` does that whenever both parts fit in Ints, and doesn't allocate. Both accept only bytes that start with what the column writes.
 - A column's `bounds` accepts an entry that's cut anywhere, and contains its value or null, whatever `max_missing_bits` is. The same goes for the column's part of a separator, and the entry on its right. A whole key gives just its value, null gives null alone, and no bytes give any value or null.
+
+These hold for any scan, and a position of any bytes. proved.stet has the reader that the last one is about.
+- `after` finds exactly those of the scan's entries that are above the position, and `before` those below it. So neither finds the position, or anything outside the scan.
+- `after` keeps the scan's end, and `before` its start. The new start is never above the new end, and they're equal if the position is at or past the far end.
+- In a sorted index whose entries all differ, batches of any sizes, each resumed from the last entry read, give each of a scan's entries once and in order, forwards or backwards. That holds whether you resume the query's own scan or the last resumed one. It's about an index that doesn't change between batches.
 
 The proofs stop at these points:
 - They assume the claims of Stet's `big` and std, which are proved separately.
