@@ -146,33 +146,35 @@ Raising `max_missing_bits` has a cost too, since the bits that `bounds` fills in
 These hold for the code that you call, and for fractions and bytes of any size. proved.stet states the first six in terms of those calls alone.
 - Comparing two keys as bytes gives the order of their values. Equal fractions have the same key, and no key is a prefix of another. Ints have the same key as their `Fraction`.
 - A key decodes to exactly its value, in lowest terms. `decode_ints` does that whenever both parts fit in Ints.
-- `decode` and `decode_ints` accept only what the encoders write, and `key_size` only bytes that start with that. So any other spelling of a value is rejected.
+- Any other spelling of a value is rejected. `decode` and `decode_ints` accept only a key that the encoders write, and `key_size` only bytes that start with one.
 - `bounds` accepts an entry that's cut anywhere, in its key or after it, and its interval contains the key's value. If the key is whole, the interval is just that value. Both hold whatever `max_missing_bits` is.
-- The separator of any two entries in order, tied or not, has bounds that contain the value on its right. One between two different values sends every search to the correct page, and columns after their keys change neither their order nor their separator.
+- The separator of any two entries in order has bounds that contain the right-hand entry's value. If their values differ, it sends every search to the correct page, and the bytes after their keys change neither their order nor their separator.
 - No key starts with a byte below 0x08 or above 0xf7.
-- The encoders write the format that src/format.stet defines. `append` and `append_ints` keep what was in the buffer. The calls on Ints fail only for a denominator of 0, and then change nothing.
+- The encoders write the format that src/format.stet defines. `append` and `append_ints` keep what was in the buffer. `encode_ints` and `append_ints` fail only for a denominator of 0, and then change nothing.
 - `key_size` finds the end of any key, whatever follows it. `decode_ints` fails with `BadKey` exactly when the bytes aren't a key. Neither allocates.
 - `separator` succeeds exactly when `left < right`. Its result is a prefix of `right` that's above `left`, and no shorter bytes would do.
 - `Fraction.compare` and `Bounds.contains` follow the numerical order.
 - No input makes any call in the tables above panic or loop forever. Every index and sum in the package is proved safe.
 
 These hold in all four kinds of column. proved.stet states the main ones in terms of the calls alone.
-- A scan finds an entry that has its leading bytes exactly when the entry's value is in the interval, whatever follows the key. It never finds a null, and `scan_nulls` finds just the nulls. Neither finds any bytes that don't start with its leading ones.
+- Of the entries that start with `leading`, `scan` finds exactly those whose value is in the interval, whatever follows the key. It never finds a null, and `scan_nulls` finds just the nulls. Neither finds an entry that doesn't start with `leading`.
 - The start of a column's scan is never above its end, and they're equal exactly when the interval holds no value.
-- A column writes the bytes that the table gives, and keeps what was in the buffer. A denominator of 0 is the only failure, and changes nothing.
-- Entries with the same leading bytes sort in the column's order, with nulls at the end that it names, whatever follows their keys. So a separator sends every search to the correct page. Equal values have the same key.
+- A column writes the bytes that its table above gives, and keeps what was in the buffer. A denominator of 0 is the only failure, and changes nothing.
+- Entries with the same leading bytes sort in the column's order, with nulls at the end that it names, whatever follows their keys. So a separator between two different values sends every search to the correct page. Equal values have the same key.
 - `read` returns each value in lowest terms, or null, with its key's size, whatever follows the key. `read_ints` does that whenever both parts fit in Ints, and doesn't allocate. Both accept only bytes that start with what the column writes.
-- A column's `bounds` accepts an entry that's cut anywhere, and contains its value or null, whatever `max_missing_bits` is. The same goes for the column's part of a separator, and the entry on its right. A whole key gives just its value, null gives null alone, and no bytes give any value or null.
+- A column's `bounds` accepts an entry that's cut anywhere, and contains its value or null, whatever `max_missing_bits` is. A whole key gives just its value, null gives null alone, and an empty prefix gives any value or null.
+- Once a separator's leading bytes are dropped, the column's `bounds` of the rest contains the right-hand entry's value or null.
 
-These hold for any scan, and a position of any bytes. proved.stet has the reader that the last one is about.
+These hold for any scan, and a position of any bytes.
 - `after` finds exactly those of the scan's entries that are above the position, and `before` those below it. So neither finds the position, or anything outside the scan.
 - `after` keeps the scan's end, and `before` its start. The new start is never above the new end, and they're equal if the position is at or past the far end.
-- In a sorted index whose entries all differ, batches of any sizes, each resumed from the last entry read, give each of a scan's entries once and in order, forwards or backwards. That holds whether you resume the query's own scan or the last resumed one. It's about an index that doesn't change between batches.
+- Batches of any sizes, each resumed from the last entry read, give each of a scan's entries once and in order, forwards or backwards. You may resume the query's own scan or the last resumed one. This is proved of a model reader in proved.stet, on a sorted index whose entries all differ and that doesn't change between batches.
 
 The proofs stop at these points:
+- They take the column to start right after `leading`, in every entry that starts with those bytes. So give the earlier columns a fixed size or an end marker. With bare names, a scan of shop "ab" also finds the rows of shop "abc".
 - They assume the claims of Stet's `big` and std, which are proved separately.
 - They don't cover running out of memory, or how long a call takes. For `encode`, `append`, `decode`, `read`, `bounds`, `scan`, `compare` and `contains`, they don't cover running out of stack either, since `big` recurses on the halves of a long number.
-- `stet add` says that 4 loops may not terminate, because it doesn't prove claims. `stet prove deps` shows that they do.
+- `stet add` says that 4 loops may not terminate, because it doesn't prove claims. `stet prove deps` proves that they end.
 
 ## What's only tested
 - Bounds are as tight as possible, and `bounds` fails for bytes that no entry starts with. Values just inside and outside the bounds are tried for every prefix of two bytes, and at every cut of generated keys. An interval that was too wide would pass the proofs.
