@@ -1,7 +1,4 @@
 # Notes
-## Open questions
-- Is it right that resuming never widens a scan? The ticket says that the new scan starts just above the position, or ends at it. If the position is before the scan's start (or, going backwards, past its end), that would find rows that the query didn't ask for, such as another shop's, and a client can send any position. That breaks rule 9, so such a position leaves the scan as it was.
-
 ## Rules that must always hold
 An *entry* is a key with any bytes after it, or none. In an index, it may have other columns before the key too, which are its *leading bytes*.
 
@@ -34,5 +31,6 @@ An *entry* is a key with any bytes after it, or none. In an index, it may have o
 - A scan's interval is in true values, whatever the direction, and its fractions needn't be in lowest terms. It never finds a null, even if it's unbounded. The nulls have a scan of their own.
 - A scan's start is never above its end. For a column's scan of an interval, they're equal exactly when that holds no value, which isn't a failure. Their exact bytes aren't promised.
 - Any scan can be resumed, including one that has been already, and the scan that was given doesn't change. `after` keeps its end, and `before` keeps its start. Both go by the index's byte order, whatever the column's direction.
+- Resuming never widens a scan, so a position before its start (or, going backwards, past its end) leaves it as it was.
 - A position is any bytes, and isn't decoded. If it's at or past the far end, the resumed scan's start equals its end, which isn't a failure.
 - A resumed scan never finds an entry that equals the position. So rule 11 is for an index whose entries all differ, as they do if each ends with its row number.
