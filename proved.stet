@@ -302,7 +302,7 @@ pub proof fn scans_find_what_was_asked(
   }
 }
 
-// No scan shows one shop another's rows, whatever bytes those have, or hands an engine a range
+// No scan finds an entry that doesn't start with its leading bytes, or hands an engine a range
 // that's the wrong way round.
 pub proof fn scans_stay_in_their_place(
   column: Column,
@@ -319,9 +319,28 @@ pub proof fn scans_stay_in_their_place(
   claim entry < nulls.start or nulls.end <= entry
 }
 
-// Resuming a scan.
-
 fn is_in(scan: Scan, entry: [u8]) -> Bool { scan.start <= entry and entry < scan.end }
+
+// What README.md asks of any two leading bytes: a fixed size or an end marker.
+spec fn keep_the_rule(a: [u8], b: [u8]) -> Bool {
+  a.size == b.size or (a.size > 0 and a.last() == b.last())
+}
+
+// No scan shows one shop another's rows, whatever comes after their leading bytes.
+pub proof fn scans_find_only_their_own_rows(
+  column: Column,
+  leading: [u8],
+  interval: Bounds,
+  row_leading: [u8],
+  entry: [u8],
+) {
+  require entry.starts_with(row_leading), keep_the_rule(leading, row_leading)
+
+  claim if is_in(column.scan(leading, interval), entry) { row_leading == leading }
+  claim if is_in(column.scan_nulls(leading), entry) { row_leading == leading }
+}
+
+// Resuming a scan.
 
 // Whatever position a client sends, it gets nothing from outside its query. And the only entry of
 // the query that it can reach in neither direction is the position itself.
