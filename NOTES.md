@@ -10,9 +10,10 @@ An *entry* is a key with any bytes after it, or none. In an index, it may have o
 6. A separator never sends a search to the wrong page.
 7. Damaged bytes never crash a reader, or make it allocate for data that isn't there, beyond the bits that `bounds` fills in, which are never more than 2^24 (2 MiB).
 8. The separator of any two entries in order, tied or not, has bounds that contain the value of the one on the right.
-9. A scan finds exactly the entries that have its leading bytes and a value that it asked for, whatever follows their keys. Resuming it finds exactly those of them that are after the position, or before it, whatever bytes the position has.
+9. A scan finds exactly the entries that start with its leading bytes and then have a value that it asked for, whatever follows their keys. Resuming it finds exactly those of them that are after the position, or before it, whatever bytes the position has.
 10. In every kind of column, byte order is the column's order, each value and null has one key that reads back exactly, and rules 5 to 8 hold.
 11. Reading a scan in batches of any size, each resumed from the last entry read, gives each of its entries once and in order, forwards or backwards.
+12. The caller has one rule to keep: of the leading bytes that a column's rows and scans use, none may be a proper prefix of another. Then a scan finds only rows whose leading bytes are exactly those that it was given. Otherwise it can find another shop's rows, since the bytes can't say where a name ends. A fixed size, the size first, or an end marker of one byte that no name contains keeps the rule.
 
 ## Other rules
 - A denominator may be negative, and the decoded fraction then has the sign on its numerator.

@@ -43,6 +43,13 @@ A `Column` holds a fraction of any size, or null. It's `:ascending` or `:descend
 
 To answer a query, ask the column for a `Scan`, and read every entry that's at least its `start` and less than its `end`. Don't compare entries with bare keys, which goes wrong for the rows that are at either end of the interval.
 
+The bytes of the columns before this one, such as a shop's name, are its *leading bytes*. They can't say where they end, so you have to keep one rule: **of the leading bytes that rows and scans use, none may be a proper prefix of another.** If you break it, a scan can find another shop's rows, with no failure. With bare names, a scan of shop "ab" also finds the rows of shop "abc". Any one of these keeps the rule:
+- **A fixed size,** such as the one byte below.
+- **The size first,** as 02 61 62 for "ab". Write every size in the same number of bytes, and refuse a name that's too long for that.
+- **An end marker that no name contains,** as 61 62 00. Use a single byte, and refuse any name that holds it, in a query as well as in a row. Otherwise a scan of "ab" finds the rows of "ab\0c".
+
+The rule applies to each column of an index separately. The keys of an earlier `Column` keep it by themselves.
+
 ```stet
 import local/fractionkey { Bounds, Column, Fraction }
 
@@ -158,6 +165,7 @@ These hold for the code that you call, and for fractions and bytes of any size. 
 
 These hold in all four kinds of column. proved.stet states the main ones in terms of the calls alone.
 - Of the entries that start with `leading`, `scan` finds exactly those whose value is in the interval, whatever follows the key. It never finds a null, and `scan_nulls` finds just the nulls. Neither finds an entry that doesn't start with `leading`.
+- If you keep the rule for leading bytes, both scans find only rows whose leading bytes are exactly those that they were given. A fixed size, the size first, and an end marker of one byte that no name contains each keep that rule.
 - The start of a column's scan is never above its end, and they're equal exactly when the interval holds no value.
 - A column writes the bytes that its table above gives, and keeps what was in the buffer. A denominator of 0 is the only failure, and changes nothing.
 - Entries with the same leading bytes sort in the column's order, with nulls at the end that it names, whatever follows their keys. So a separator between two different values sends every search to the correct page. Equal values have the same key.
@@ -171,7 +179,7 @@ These hold for any scan, and a position of any bytes.
 - Batches of any sizes, each resumed from the last entry read, give each of a scan's entries once and in order, forwards or backwards. You may resume the query's own scan or the last resumed one. This is proved of a model reader in proved.stet, on a sorted index whose entries all differ and that doesn't change between batches.
 
 The proofs stop at these points:
-- They take the column to start right after `leading`, in every entry that starts with those bytes. So give the earlier columns a fixed size or an end marker. With bare names, a scan of shop "ab" also finds the rows of shop "abc".
+- They can't tell whether your own leading bytes keep their rule, and no call checks that.
 - They assume the claims of Stet's `big` and std, which are proved separately.
 - They don't cover running out of memory, or how long a call takes. For `encode`, `append`, `decode`, `read`, `bounds`, `scan`, `compare` and `contains`, they don't cover running out of stack either, since `big` recurses on the halves of a long number.
 - `stet add` says that 4 loops may not terminate, because it doesn't prove claims. `stet prove deps` proves that they end.

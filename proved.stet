@@ -321,9 +321,9 @@ pub proof fn scans_stay_in_their_place(
 
 fn is_in(scan: Scan, entry: [u8]) -> Bool { scan.start <= entry and entry < scan.end }
 
-// What README.md asks of any two leading bytes: a fixed size or an end marker.
+// The caller's rule for any two leading bytes: neither is a proper prefix of the other.
 spec fn keep_the_rule(a: [u8], b: [u8]) -> Bool {
-  a.size == b.size or (a.size > 0 and a.last() == b.last())
+  a == b or not (a.starts_with(b) or b.starts_with(a))
 }
 
 // No scan shows one shop another's rows, whatever comes after their leading bytes.
@@ -338,6 +338,26 @@ pub proof fn scans_find_only_their_own_rows(
 
   claim if is_in(column.scan(leading, interval), entry) { row_leading == leading }
   claim if is_in(column.scan_nulls(leading), entry) { row_leading == leading }
+}
+
+// Each of the three ways that README.md gives keeps the rule, for any names.
+pub proof fn fixed_sizes_keep_the_rule(a: [u8], b: [u8]) {
+  require a.size == b.size
+
+  claim keep_the_rule(a, b)
+}
+
+// The sizes may be written in any way that keeps the rule itself, and tells different sizes apart.
+pub proof fn sizes_first_keep_the_rule(a_size: [u8], a: [u8], b_size: [u8], b: [u8]) {
+  require keep_the_rule(a_size, b_size), a_size != b_size or a.size == b.size
+
+  claim keep_the_rule(a_size + a, b_size + b)
+}
+
+pub proof fn end_markers_keep_the_rule(a: [u8], b: [u8], marker: u8) {
+  require not a.has(marker), not b.has(marker)
+
+  claim keep_the_rule(a + [marker], b + [marker])
 }
 
 // Resuming a scan.

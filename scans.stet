@@ -45,6 +45,10 @@ pub fn Scan.before(self, position: [u8]) -> Scan {
 // Returns the scan that finds the entries that start with `leading`, and then have a value in
 // `interval` in this column. It never finds a null. The interval is in true values, whatever the
 // column's direction, and if it holds none then the start equals the end.
+//
+// Of the leading bytes that rows and scans use, none may be a proper prefix of another. Otherwise a
+// scan of shop "ab" can find the rows of shop "abc". So give them a fixed size, put the size first,
+// or end each name with a marker byte that no name contains.
 pub fn Column.scan(self, leading: [u8], interval: Bounds) -> Scan {
   claim never panics except ["deep recursion"]
   claim terminates
@@ -71,6 +75,10 @@ pub fn Column.scan(self, leading: [u8], interval: Bounds) -> Scan {
 
 // Returns the scan that finds the entries that start with `leading`, and then have null in this
 // column.
+//
+// Of the leading bytes that rows and scans use, none may be a proper prefix of another. Otherwise a
+// scan of shop "ab" can find the rows of shop "ab\x01". So give them a fixed size, put the size
+// first, or end each name with a marker byte that no name contains.
 pub fn Column.scan_nulls(self, leading: [u8]) -> Scan {
   claim never panics
   claim terminates

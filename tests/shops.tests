@@ -1,17 +1,72 @@
 // Indexes whose leading bytes are a shop's name, in each of the forms that README.md advises.
 
-import fractionkey { Bounds, Column, Scan }
+import fractionkey { Bounds, Column, Fraction, Scan }
 import ./columns { hex }
 
 const all_values = Bounds { lower: :unbounded, upper: :unbounded }
 
-fn with_end_marker(name: [u8]) -> List<u8> { name + [0x00] }
+type Form = fixed_size | size_first | end_marker
+
+// Returns a name's leading bytes, or none if the caller has to refuse it.
+fn Form.leading(self, name: [u8]) -> List<u8>? {
+  match self {
+    :fixed_size => if name.size == 2 { copy name } else { none }
+    :size_first => concat([[try u8.of(name.size)], name])
+    :end_marker => if name.has(0x00) { none } else { name + [0x00] }
+  }
+}
 
 fn found(index: [List<u8>], scan: Scan) -> List<List<u8>> {
   index.filter(entry => scan.start <= entry and entry < scan.end)
 }
 
 test "a name that holds the end marker doesn't put its rows in another shop's scan" {
-  index = ["6162", "61620063"].map(name => with_end_marker(hex(name)) + hex("9f800002"))
+  leadings = ["6162", "61620063"].filter_map(name => Form.end_marker.leading(hex(name)))
+  index = leadings.map(leading => leading + hex("9f800002"))
   expect found(index, Column {}.scan(hex("616200"), all_values)) == [hex("6162009f800002")]
+}
+
+test "names with an end marker have their own values and nulls, worked by hand" {
+  index = ["616200010003", "6162009f800001", "61626300010004", "616263009f800002"].map(hex)
+  expect found(index, Column {}.scan(hex("616200"), all_values)) == [hex("6162009f800001")]
+  expect found(index, Column {}.scan_nulls(hex("616200"))) == [hex("616200010003")]
+}
+
+test "names with their size first have their own rows, worked by hand" {
+  index = ["0261629f800001", "036162639f800002", "04616200639f800003"].map(hex)
+  for i, leading in ["026162", "03616263", "0461620063"] {
+    expect found(index, Column {}.scan(hex(leading), all_values)) == [index[i]]
+  }
+}
+
+// These have bytes that could be taken for an end marker, a size, a null or the start of a key.
+fn short_names() -> List<List<u8>> {
+  var names: List<List<u8>> = [hex("")]
+  for _ in 0..3 {
+    names = [hex("")] + names.flat_map(name => hex("0001029ffeff").map(byte => name + [byte]))
+  }
+
+  names
+}
+
+test "in each form, every short name's scans find just its own rows" {
+  (column, form) = (each(columns.all()), each(Form.all))
+  leadings = short_names().filter_map(name => form.leading(name))
+  (half, null) = (columns.key(column, Fraction.from_ints(1, 2)), columns.key(column, none))
+  index = leadings.flat_map(leading => [leading + half, leading + null])
+  expect leadings.size >= 36
+  for leading in leadings {
+    expect found(index, column.scan(leading, all_values)) == [leading + half]
+    expect found(index, column.scan_nulls(leading)) == [leading + null]
+  }
+}
+
+test "breaking the rule shows one shop another's rows, as the warnings say" {
+  (scan, other_row) = each(
+    (Column {}.scan("ab", all_values), "6162639f800002"),
+    (Column {}.scan(hex("616200"), all_values), "61620063009f800002"),
+    (Column {}.scan_nulls("ab"), "6162019f800002"),
+  )
+
+  expect found([hex(other_row)], scan) == [hex(other_row)]
 }
