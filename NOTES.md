@@ -17,7 +17,7 @@ An *entry* is a key with any bytes after it, or none. In an index, it may have o
 
 ## Other rules
 - A denominator may be negative, and the decoded fraction then has the sign on its numerator.
-- There's no limit on a fraction's size. README.md's warning about the time for long keys is enough.
+- There's no limit on a fraction's size. README.md's times for untrusted bytes are those of the slowest shape that's known, for decoding and for bounds separately, at 4 KB and 1 MB, and slow/hostile_keys.stet measures them again.
 - A separator needn't be a key. It's the shortest bytes that divide the pages.
 - `bounds` of no bytes is all values. Of bytes that start with a whole key, it's just that key's value, inclusive at both ends, whatever follows and whatever `max_missing_bits` is. What follows costs no time or memory.
 - `bounds` fails only for bytes that no entry starts with, and never with `trailing_bytes`. `decode` and `decode_ints` are the way to catch stray bytes.

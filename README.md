@@ -145,9 +145,19 @@ These are for random fractions on one core of a server, from bench/speed.stet an
 | 4,096 bits | 1.1 KB | 25 µs | 15 µs |
 | A million bits | 272 KB | 0.3 s | 0.25 s |
 
-For long keys, the time of `encode`, `decode`, `read`, `bounds` and `scan` grows with the square of the size, so limit the size of any that you don't trust. A key of 1 MB can take 7 s to decode.
+For long keys, the time of `encode`, `decode`, `read`, `bounds` and `scan` grows with the square of the size. The package sets no limit, so **limit the size of any bytes that you don't trust,** and go by the table below, since a crafted key takes several times as long as a random one.
 
-Raising `max_missing_bits` has a cost too, since the bits that `bounds` fills in take part in all of its arithmetic. At 2^24, a prefix of 24 bytes can need 14 MB of memory, and one of 30 KB can take 2.5 s, where the default takes 10 ms.
+| The slowest bytes that were found | 4 KB | 1 MB |
+|-|-:|-:|
+| `decode` | 0.5 ms | 28 s |
+| `bounds` | 1.1 ms | 59 s |
+| `bounds` at 2^24 | 1.2 s | 330 s |
+
+A column's `read` does the same work as `decode`, and its `bounds` as `bounds`. The slowest shape is a run of terms of 65 bits, such as 2^64, and at 1 MB it's a little slower still if one long term fills the last sixth. For `bounds`, it's cut in a term that has as many bits missing as will be filled in.
+
+The last row has `max_missing_bits` raised to 2^24. The bits that `bounds` fills in take part in all of its arithmetic, so a prefix of 24 bytes can then need 14 MB of memory. Keep the default for bytes that you don't trust.
+
+Another server took up to 40% longer on such bytes, so leave room, or measure your own. `stet build slow/hostile_keys.stet -o tmp/hostile` builds a program that tries 16 shapes and measures these figures again, in about ten minutes. Its sizes are 4,096 and 1,048,576 bytes.
 
 ## What's proved
 These hold for the code that you call, and for fractions and bytes of any size. proved.stet states the first six in terms of those calls alone.
@@ -190,4 +200,5 @@ The proofs stop at these points:
 - src/format.stet is the format that's described at the top of fractionkey.stet, so stored keys keep their meaning. The encoders are compared with keys that were worked by hand, and with a separate plain encoder.
 - A column's bounds are the same as those of the ascending key, and bytes that it refuses give the same `BadKey` as their ascending form. This is tried for every two bytes, and at every cut and flipped bit of generated entries.
 - The bytes after a key cost `bounds`, `read` and `read_ints` no time. This is tried on an entry of 64 MB.
+- The times for untrusted bytes are those of the slowest shapes that were tried. Nothing proves that no other is slower.
 - Which `BadKey` a failure gives, including that `bounds` never gives `trailing_bytes`. Also how values and failures print, and how short keys are.

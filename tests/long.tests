@@ -1,5 +1,5 @@
 import big { Integer, Nat }
-import fractionkey { Fraction, ZeroDenominator, append, encode, encode_ints }
+import fractionkey { Fraction, ZeroDenominator, append, bounds, decode, encode, encode_ints }
 import random
 import ./plain
 import ./samples
@@ -105,4 +105,12 @@ test "a fraction that's barely off a shorter one gets the right terms" (seed: In
       expect encode(samples.value_of(false, terms)) == plain.key_of_terms(false, terms)
     }
   }
+}
+
+test "a 4 KB key of the slowest shape decodes, and has bounds when it's cut" {
+  key = plain.key_of_terms(false, List.filled(400, Nat.from_u64(1).shl(64)))
+  expect key.size == 3951
+  value = decode(key)
+  expect encode(value) == key
+  expect bounds(key[..key.size - 1]).contains(value)
 }
