@@ -1,0 +1,42 @@
+#!/usr/bin/env python3
+"""Runs programs in a project that has added this package, as its users do."""
+
+import re
+import subprocess
+import sys
+import tempfile
+from pathlib import Path
+
+PACKAGE = Path(__file__).resolve().parent.parent
+README_PROGRAMS = re.findall(r"```stet\n(.*?)```", (PACKAGE / "README.md").read_text(), re.S)
+
+
+def stet(project, *args):
+    done = subprocess.run(["stet", *args], cwd=project, capture_output=True, text=True)
+    if done.returncode != 0:
+        sys.exit(f"stet {args[0]} failed:\n{done.stdout}{done.stderr}")
+    return done.stdout
+
+
+def expect_as_commented(project, title, program):
+    """The comment after each print gives its line, or its lines with ", then " between them."""
+    comments = re.findall(r"Console\.print\(.*\)  // (.*)", program)
+    expected = [line for comment in comments for line in comment.split(", then ")]
+    (project / "src/main.stet").write_text(program)
+    printed = stet(project, "run", "src/main.stet").splitlines()
+    if printed != expected:
+        sys.exit(f"{title} printed {printed}, and not {expected}")
+
+
+def try_round_trip_on_a_price(project):
+    price = "= Fraction.from_ints(1250, 100)"
+    program, count = re.subn(r"= Fraction[.(].*", price, README_PROGRAMS[0], count=1)
+    assert count == 1, "README.md's first program should make a fraction"
+    expect_as_commented(project, "README.md's first program, on 1250/100,", program)
+
+
+with tempfile.TemporaryDirectory() as folder:
+    project = Path(folder) / "user"
+    stet(folder, "new", "user", "tool", "empty")
+    stet(project, "add", PACKAGE, "local/fractionkey")
+    try_round_trip_on_a_price(project)
