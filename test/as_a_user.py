@@ -28,6 +28,24 @@ def expect_as_commented(project, title, program):
         sys.exit(f"{title} printed {printed}, and not {expected}")
 
 
+TRIPLING = """
+fn tripled(fraction: Fraction) -> Fraction {
+  denominator = fraction.denominator.add(fraction.denominator).add(fraction.denominator)
+  Fraction { numerator: fraction.numerator.mul_int(3), denominator }
+}
+"""
+
+
+def try_readme_programs(project):
+    """Users copy these, so what they print mustn't depend on fractions being in lowest terms."""
+    for number, program in enumerate(README_PROGRAMS, 1):
+        title = f"README.md's program {number}"
+        expect_as_commented(project, title, program)
+        tripled, count = re.subn(r"Fraction(\.from_ints)?\(.*\)", r"tripled(\g<0>)", program)
+        if count > 0:
+            expect_as_commented(project, f"{title}, with its parts tripled,", tripled + TRIPLING)
+
+
 def try_round_trip_on_a_price(project):
     price = "= Fraction.from_ints(1250, 100)"
     program, count = re.subn(r"= Fraction[.(].*", price, README_PROGRAMS[0], count=1)
@@ -39,4 +57,5 @@ with tempfile.TemporaryDirectory() as folder:
     project = Path(folder) / "user"
     stet(folder, "new", "user", "tool", "empty")
     stet(project, "add", PACKAGE, "local/fractionkey")
+    try_readme_programs(project)
     try_round_trip_on_a_price(project)
