@@ -16,10 +16,18 @@ fn main() {
   Console.print("{fractionkey.bounds(left[..1])}")  // [3, 13/4]
   Console.print(codec.hex(fractionkey.separator(left, right)))  // e09e
 
+  // A fraction stays as it was written, so compare by value, and not with `==`.
+  price = Fraction.from_ints(1250, 100)
+  decoded = fractionkey.decode(fractionkey.encode(price))
+  Console.print("{decoded}")  // 25/2
+  Console.print("{decoded.compare(price) == 0}")  // true
+
   long = Fraction(Integer.from_int(-3).pow(201), Integer.from_int(2).pow(300))
-  Console.print("{fractionkey.decode(fractionkey.encode(long)) == long}")  // true
+  Console.print("{fractionkey.decode(fractionkey.encode(long)).compare(long) == 0}")  // true
 }
 ```
+
+A `Fraction` stays as it was written, since reducing it costs time. So `==` tells 1/2 from 2/4, and you need `compare` to go by value. Sets and Maps tell such fractions apart too, so put their keys there instead: `encode` gives equal values the same one.
 
 examples/gear_index.stet is a small index with row numbers, pages, scans and batches. Build it with `stet build examples/gear_index.stet -o tmp/gears`, and run tmp/gears.
 
@@ -36,7 +44,7 @@ An *entry* is a key with any bytes after it, such as a row number, or with none.
 
 `bounds` can read an entry that's cut anywhere, and so the separator of any two entries. If those on both sides of a page break have the same value, their separator's bounds are just that value. A search for the key alone then goes to the left page, and has to scan on for the rest of its rows.
 
-Use `compare` on Fractions that may not be in lowest terms, since `==` tells 1/2 from 2/4. Keys have no checksum, so a flipped bit can give another valid key.
+Keys have no checksum, so a flipped bit can give another valid key.
 
 ## Columns and scans
 A `Column` holds a fraction of any size, or null. It's `:ascending` or `:descending`, and its nulls come `:first` or `:last` in the index. `Column {}` is ascending, with nulls first. An entry may have other columns before it, and any bytes after it.

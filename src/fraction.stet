@@ -9,7 +9,7 @@ pub ZeroDenominator is Shown {
 }
 
 // An exact fraction of any size. It's kept as it was written, since reducing it would cost as much
-// as encoding it. So `==` tells 1/2 from 2/4, and `compare` doesn't.
+// as encoding it. So `==`, Sets and Maps tell 1/2 from 2/4, and `compare` and keys don't.
 pub data Fraction { numerator: Integer, denominator: Nat } where denominator.limbs.size > 0
 
 pub Fraction is Shown {

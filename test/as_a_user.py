@@ -46,16 +46,8 @@ def try_readme_programs(project):
             expect_as_commented(project, f"{title}, with its parts tripled,", tripled + TRIPLING)
 
 
-def try_round_trip_on_a_price(project):
-    price = "= Fraction.from_ints(1250, 100)"
-    program, count = re.subn(r"= Fraction[.(].*", price, README_PROGRAMS[0], count=1)
-    assert count == 1, "README.md's first program should make a fraction"
-    expect_as_commented(project, "README.md's first program, on 1250/100,", program)
-
-
 with tempfile.TemporaryDirectory() as folder:
     project = Path(folder) / "user"
     stet(folder, "new", "user", "tool", "empty")
     stet(project, "add", PACKAGE, "local/fractionkey")
     try_readme_programs(project)
-    try_round_trip_on_a_price(project)

@@ -16,6 +16,15 @@ test "a fraction prints as it was written, with the sign in front" {
   expect "{Fraction.from_ints(2, -4)} {Fraction.from_ints(-3, -1)}" == "-2/4 3"
 }
 
+test "a Set tells equal fractions apart, but not their keys" {
+  (price, reduced) = (Fraction.from_ints(1250, 100), Fraction.from_ints(25, 2))
+  expect Set.of([price, reduced]).size == 2
+  expect Set.of([encode(price), encode(reduced)]).size == 1
+  expect encode(price) == [0xf2, 0xbf]
+  expect decode(encode(price)) == reduced
+  expect decode(encode(price)).compare(price) == 0
+}
+
 test "long keys match the plain encoder's" (seed: Int) {
   var rng = random.new(seed)
   for max_terms in [1, 3, 10, 200] {
