@@ -46,8 +46,23 @@ def try_readme_programs(project):
             expect_as_commented(project, f"{title}, with its parts tripled,", tripled + TRIPLING)
 
 
+PRINTING = """import local/fractionkey { Column }
+
+fn main() {
+  (ascending, descending) = (Column {}, Column { direction: :descending, nulls: :last })
+  Console.print("{ascending.bounds([0xe0])}")  // [3, 13/4]
+  Console.print("{descending.bounds([0x1f])}")  // [3, 13/4]
+  Console.print("{ascending.bounds([0x9f, 0x80, 0x00, 0x01])}")  // [1/2, 1/2]
+  Console.print("{ascending.bounds([0x01])}")  // null
+  Console.print("{descending.bounds([0xfe, 0x00, 0x04])}")  // null
+  Console.print("{ascending.bounds([])}")  // any value or null
+}
+"""
+
+
 with tempfile.TemporaryDirectory() as folder:
     project = Path(folder) / "user"
     stet(folder, "new", "user", "tool", "empty")
     stet(project, "add", PACKAGE, "local/fractionkey")
     try_readme_programs(project)
+    expect_as_commented(project, "The program that prints", PRINTING)
