@@ -60,9 +60,22 @@ fn main() {
 """
 
 
+def try_printing_every_type(project):
+    """Inside the package every type prints, so only a check from outside means anything."""
+    source = "".join(path.read_text() for path in sorted(PACKAGE.glob("*.stet")))
+    names = re.findall(r"^pub (?:type|data) (\w+)", source, re.M)
+    names.remove("Value")  # Only claims can use this one.
+    program = "import local/fractionkey\n\nfn main() {}\n"
+    for name in names:
+        program += f'\npub fn show_{name.lower()}(x: fractionkey.{name}) -> Text {{ "{{x}}" }}\n'
+    (project / "src/main.stet").write_text(program)
+    stet(project, "check", "src/main.stet")
+
+
 with tempfile.TemporaryDirectory() as folder:
     project = Path(folder) / "user"
     stet(folder, "new", "user", "tool", "empty")
     stet(project, "add", PACKAGE, "local/fractionkey")
     try_readme_programs(project)
+    try_printing_every_type(project)
     expect_as_commented(project, "The program that prints", PRINTING)
