@@ -29,6 +29,7 @@ An *entry* is a key with any bytes after it, or none. In an index, it may have o
 - Reading a column gives its value in lowest terms, or null, and its key's size. What follows the key costs no time or memory, and the form for Ints doesn't allocate.
 - A cut or noncanonical key in a column fails for the same reason as its ascending form. Any first byte below 0x08 or above 0xf7, other than the column's own null, fails with `no_terms`.
 - A column's bounds are in true values, lower end first. They're the interval that the ascending key gives when it's cut to the same size, with the same `max_missing_bits`. For the column's null they're null alone, and for no bytes they're any value or null.
+- A user can print every public type. A column's bounds print as a key's interval does, or as `null` or `any value or null`. A `Bound` prints as `inclusive(1/2)`, and a `Scan` as `Scan { start: [7, 1], end: [7, 2] }`.
 - A scan's interval is in true values, whatever the direction, and its fractions needn't be in lowest terms. It never finds a null, even if it's unbounded. The nulls have a scan of their own.
 - A scan's start is never above its end. For a column's scan of an interval, they're equal exactly when that holds no value, which isn't a failure. Their exact bytes aren't promised.
 - Any scan can be resumed, including one that has been already, and the scan that was given doesn't change. `after` keeps its end, and `before` keeps its start. Both go by the index's byte order, whatever the column's direction.

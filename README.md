@@ -87,7 +87,7 @@ fn main() {
 |-|-|
 | `append`, `append_ints`, `append_null` | Adds a key to the end of your buffer. An ascending key is the one that `encode` makes, and a descending one has every bit of that inverted. Null is the byte 0x01 if nulls come first, and 0xfe if they come last |
 | `read(bytes)`, `read_ints(bytes)` | Returns the value that `bytes` starts with, in lowest terms or none for null, and its key's size, which is where the next column starts. A cut or damaged key fails with the `BadKey` of its ascending form. `read_ints` doesn't allocate, and fails with `TooLarge` if a part doesn't fit |
-| `bounds(prefix)` | For bytes that start at the column and are cut anywhere, returns `values(interval)`, `null`, or for no bytes `any_value_or_null`. The interval is the one that the ascending key gives, with the same `max_missing_bits` |
+| `bounds(prefix)` | For bytes that start at the column and are cut anywhere, returns `values(interval)`, `null`, or for no bytes `any_value_or_null`. The interval is the one that the ascending key gives, with the same `max_missing_bits`. They print as `[3, 13/4]`, `null` and `any value or null` |
 | `scan(leading, interval)` | Returns the scan of the entries that start with `leading`, the bytes of the columns before this one, and have a value in the interval. It never finds a null |
 | `scan_nulls(leading)` | Returns the scan of the entries that start with `leading`, and have null |
 
@@ -209,4 +209,4 @@ The proofs stop at these points:
 - A column's bounds are the same as those of the ascending key, and bytes that it refuses give the same `BadKey` as their ascending form. This is tried for every two bytes, and at every cut and flipped bit of generated entries.
 - The bytes after a key cost `bounds`, `read` and `read_ints` no time. This is tried on an entry of 64 MB.
 - The times for untrusted bytes are those of the slowest shapes that were tried. Nothing proves that no other is slower.
-- Which `BadKey` a failure gives, including that `bounds` never gives `trailing_bytes`. Also how values and failures print, and how short keys are.
+- Which `BadKey` a failure gives, including that `bounds` never gives `trailing_bytes`. Also how values and failures print, that another package can print every public type, that the programs above print what they say, and how short keys are.

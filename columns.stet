@@ -25,6 +25,16 @@ pub spec fn Column.null_key(self) -> [u8] {
 // end first, whatever the column's direction.
 pub type ColumnBounds = values(Bounds) | null | any_value_or_null
 
+ColumnBounds is Shown {
+  fn text(self) -> Text {
+    match self {
+      :values(within) => "{within}"
+      :null => "null"
+      :any_value_or_null => "any value or null"
+    }
+  }
+}
+
 // Whether a value, or none for null, is within the bounds.
 pub fn ColumnBounds.contains(self, value: Fraction?) -> Bool {
   match self {

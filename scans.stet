@@ -6,6 +6,13 @@ part of fractionkey
 // above the end.
 pub data Scan { start: List<u8>, end: List<u8> }
 
+// Without this, other packages couldn't print one, since it holds lists.
+Scan is Shown {
+  fn text(self) -> Text {
+    "Scan \{ start: {@start.map(byte => Int(byte))}, end: {@end.map(byte => Int(byte))} }"
+  }
+}
+
 pub spec fn Scan.finds(self, entry: [u8]) -> Bool { not entry.less(@start) and entry.less(@end) }
 
 // Returns the scan that finds those of this one's entries that are above `position` in byte order.

@@ -15,6 +15,17 @@ part proofs/interval
 pub type Bound = unbounded | inclusive(Fraction) | exclusive(Fraction)
 pub data Bounds { lower: Bound, upper: Bound }
 
+// Without this, other packages couldn't print one, since a Fraction holds lists.
+pub Bound is Shown {
+  fn text(self) -> Text {
+    match self {
+      :unbounded => "unbounded"
+      :inclusive(limit) => "inclusive({limit})"
+      :exclusive(limit) => "exclusive({limit})"
+    }
+  }
+}
+
 // Prints an interval, such as "(3, 22/7]".
 pub Bounds is Shown {
   fn text(self) -> Text {

@@ -1,4 +1,5 @@
-import fractionkey { BadKey, OutOfOrder, TooLarge, ZeroDenominator, bounds, encode_ints }
+import fractionkey { BadKey, Column, OutOfOrder, TooLarge, ZeroDenominator, bounds, encode_ints }
+import ./columns { hex }
 
 test "each failure has a message of its own" {
   var messages = Set.of(BadKey.all.map(reason => "{reason}"))
@@ -9,4 +10,24 @@ test "each failure has a message of its own" {
 
 test "bounds print as an interval" {
   expect "{bounds(encode_ints(-355, 113)[..2])}" == "(-22/7, -355/113]"
+}
+
+test "a column's interval prints just as a key's does" {
+  column = each(columns.all())
+  (digits, text) = each(("e0", "[3, 13/4]"), ("9f800001", "[1/2, 1/2]"), ("f7", "[1023, inf)"))
+  expect "{column.bounds(columns.oriented(column, hex(digits)))}" == text
+  expect "{bounds(hex(digits))}" == text
+}
+
+test "a column's other bounds print in words" {
+  column = each(columns.all())
+  expect "{column.bounds(hex(if column.nulls == :first { "01" } else { "fe0004" }))}" == "null"
+  expect "{column.bounds([])}" == "any value or null"
+}
+
+test "one end of an interval and a scan print by their parts" {
+  interval = bounds(hex("e09d"))
+  expect "{interval.lower} {interval.upper}" == "inclusive(355/113) exclusive(22/7)"
+  expect "{bounds([]).lower}" == "unbounded"
+  expect "{Column {}.scan_nulls([7])}" == "Scan \{ start: [7, 1], end: [7, 2] }"
 }
