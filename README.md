@@ -56,7 +56,7 @@ The bytes of the columns before this one, such as a shop's name, are its *leadin
 - **The size first,** as 02 61 62 for "ab". Write every size in the same number of bytes, and refuse a name that's too long for that.
 - **An end marker that no name contains,** as 61 62 00. Use a single byte, and refuse any name that holds it, in a query as well as in a row. Otherwise a scan of "ab" finds the rows of "ab\0c".
 
-The rule applies to each column of an index separately. The keys of an earlier `Column` keep it by themselves.
+The rule is about the leading bytes of one column, so scans of different columns needn't be compared. If several columns come before yours, have each of them keep it, as a `Column`'s keys already do.
 
 ```stet
 import local/fractionkey { Bounds, Column, Fraction }
