@@ -161,11 +161,11 @@ For long keys, the time of `encode`, `decode`, `read`, `bounds` and `scan` grows
 | `bounds` | 1.1 ms | 59 s |
 | `bounds` at 2^24 | 1.2 s | 330 s |
 
-A column's `read` does the same work as `decode`, and its `bounds` as `bounds`. The slowest shape is a run of terms of 65 bits, such as 2^64, and at 1 MB it's a little slower still if one long term fills the last sixth. For `bounds`, it's cut in a term that has as many bits missing as will be filled in.
+A column's `read` does the same work as `decode`, and its `bounds` as `bounds`. The slowest shape is a run of terms of 65 bits, such as 2^64. At 1 MB, the first two rows are a little slower still if one long term fills the last sixth, so they're for that. For `bounds`, it's cut in a term that has as many bits missing as will be filled in.
 
 The last row has `max_missing_bits` raised to 2^24. The bits that `bounds` fills in take part in all of its arithmetic, so a prefix of 24 bytes can then need 14 MB of memory. Keep the default for bytes that you don't trust.
 
-Another server took up to 40% longer on such bytes, so leave room, or measure your own. `stet build slow/hostile_keys.stet -o tmp/hostile` builds a program that tries 16 shapes and measures these figures again, in about ten minutes. Its sizes are 4,096 and 1,048,576 bytes.
+These are the slower of two runs, and another server took up to 40% longer on such bytes. So leave room, or measure your own. `stet build slow/hostile_keys.stet -o tmp/hostile` builds a program that tries 16 shapes and measures these figures again, in about ten minutes. Its sizes are 4,096 and 1,048,576 bytes.
 
 ## What's proved
 These hold for the code that you call, and for fractions and bytes of any size. proved.stet states the first six in terms of those calls alone.
