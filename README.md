@@ -207,6 +207,6 @@ The proofs stop at these points:
 - Damaged bytes don't make a reader allocate for data that isn't there. `bounds` fills in at most `max_missing_bits` of a cut term, and never more than 2^24 bits (2 MiB). This is tried on headers that announce enormous terms.
 - src/format.stet is the format that's described at the top of fractionkey.stet, so stored keys keep their meaning. The encoders are compared with keys that were worked by hand, and with a separate plain encoder.
 - A column's bounds are the same as those of the ascending key, and bytes that it refuses give the same `BadKey` as their ascending form. This is tried for every two bytes, and at every cut and flipped bit of generated entries.
-- The bytes after a key cost `bounds`, `read` and `read_ints` no time. This is tried on an entry of 64 MB.
+- The bytes after a key cost `bounds`, `read` and `read_ints` no time or memory. They're timed on an entry of 64 MB.
 - The times for untrusted bytes are those of the slowest shapes that were tried. Nothing proves that no other is slower.
 - Which `BadKey` a failure gives, including that `bounds` never gives `trailing_bytes`. Also how values and failures print, that another package can print every public type, that the programs above print what they say, and how short keys are.
