@@ -19,6 +19,20 @@ test "an entry's columns can be walked, worked by hand" {
   expect Column {}.read_ints(entry[3..]) == ((-41, 12), 3)
 }
 
+test "a byte after a key that's too large is only a fault to decode_ints" {
+  (key, value) = (hex("f7dd000000000000000200"), Fraction.from_ints(Int.min_value(), -1))
+  expect "{value}" == "9223372036854775808" and encode(value) == key
+  expect decode_ints(key) fails TooLarge {}
+  expect decode_ints(key + [0]) fails BadKey.trailing_bytes
+  expect Column {}.read_ints(key + [0]) fails TooLarge {}
+  expect Column {}.read(key + [0]) == (value, 11)
+}
+
+test "a key that's read in the wrong direction has the wrong sign, or is refused" {
+  expect descending.read(hex("c0")) == (Fraction.from_ints(-1, 1), 1)
+  expect descending.read(hex("e09e")) fails BadKey.bad_padding
+}
+
 test "a damaged descending key is refused, worked by hand" {
   (digits, reason) = each(
     ("1f600006", BadKey.bad_padding),

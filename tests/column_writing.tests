@@ -1,4 +1,4 @@
-import fractionkey { Column, Fraction, ZeroDenominator }
+import fractionkey { Column, Fraction, ZeroDenominator, encode, encode_ints }
 import random
 import ./columns { hex }
 import ./plain
@@ -20,6 +20,19 @@ test "a descending column's keys are in byte order, worked by hand" {
   column.append_ints(edit out, n, d)
   expect out == hex("1f61")
   expect columns.key(column, Fraction.from_ints(n, d)) == hex("1f61")
+}
+
+test "zero over a negative number has no minus sign" {
+  zero = Fraction.from_ints(0, -5)
+  expect "{zero}" == "0/5"
+  expect encode(zero) == hex("80") and encode_ints(0, -5) == hex("80")
+
+  column = Column { direction: :descending }
+  var out = List<u8>()
+  column.append_ints(edit out, 0, -5)
+  expect out == hex("7f") and columns.key(column, zero) == hex("7f")
+  expect column.read(out) == (Fraction.from_ints(0, 1), 1)
+  expect column.read_ints(out) == ((0, 1), 1)
 }
 
 test "null is the same byte in either direction" {

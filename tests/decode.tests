@@ -74,6 +74,10 @@ test "every string of up to two bytes is canonical or rejected" {
   expect shortest == ["-2", "-1", "0", "1", "2"]
 }
 
+test "a flipped bit can give another valid key" {
+  expect "{decode([0xe0, 0x9e])} {decode([0xe0, 0xde])}" == "22/7 16/5"
+}
+
 test "a key with any bit flipped is canonical or rejected" (seed: Int) {
   var rng = random.new(seed)
   key = encode(samples.fraction(edit rng, 8))

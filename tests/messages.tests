@@ -1,4 +1,6 @@
-import fractionkey { BadKey, Column, OutOfOrder, TooLarge, ZeroDenominator, bounds, encode_ints }
+import fractionkey {
+  BadKey, Column, OutOfOrder, TooLarge, ZeroDenominator, bounds, decode, encode_ints,
+}
 import ./columns { hex }
 
 test "each failure has a message of its own" {
@@ -6,6 +8,20 @@ test "each failure has a message of its own" {
   messages.extend(["{TooLarge {}}", "{OutOfOrder {}}", "{ZeroDenominator {}}"])
   expect messages.size == 9
   expect messages.has("the key is incomplete")
+}
+
+test "decode says what's wrong with a key" {
+  (digits, message) = each(
+    ("e0", "the key is incomplete"),
+    ("c000", "there are more bytes after the key"),
+    ("ff", "the key ends before its first term"),
+    ("7c", "the key gives zero a minus sign"),
+    ("be", "the key's last term is 1, which belongs in the term before it"),
+    ("e09f", "the key's last byte isn't padded with zeros"),
+  )
+
+  printed = "{decode(hex(digits))}" catch reason { "{reason}" }
+  expect printed == message
 }
 
 test "bounds print as an interval" {

@@ -84,6 +84,13 @@ test "a scan can be resumed again, and the one that was given doesn't change" {
   expect finds(whole) == "071f62ffff0005 07607f0001 07607f0008 0763ff0006 07687f0003"
 }
 
+test "turning back needs the query's own scan" {
+  entries = ["079f800000", "079f800001", "079f800002", "079f800003"].map(hex)
+  whole = Column {}.scan([7], Bounds { lower: :unbounded, upper: :unbounded })
+  expect found(entries, whole.after(entries[1]).before(entries[2])).is_empty()
+  expect found(entries, whole.before(entries[2])) == entries[..2]
+}
+
 // All the strings of up to `max_size` bytes that are made of the two least and two greatest bytes.
 fn short_strings(max_size: Int) -> List<List<u8>> {
   var strings: List<List<u8>> = [[]]

@@ -39,6 +39,14 @@ test "names with their size first have their own rows, worked by hand" {
   }
 }
 
+test "a column's key can be in the leading bytes of the next column" {
+  index = ["079f801f610001", "079f807f0002", "079f80fe0003", "07c01f610004"].map(hex)
+  second = Column { direction: :descending, nulls: :last }
+  positive = Bounds { lower: :exclusive(Fraction.from_ints(0, 1)), upper: :unbounded }
+  expect found(index, second.scan(hex("079f80"), positive)) == [index[0]]
+  expect found(index, second.scan_nulls(hex("079f80"))) == [index[2]]
+}
+
 // These have bytes that could be taken for an end marker, a size, a null or the start of a key.
 fn short_names() -> List<List<u8>> {
   var names: List<List<u8>> = [hex("")]
