@@ -1,7 +1,7 @@
 import big { Integer, Nat }
 import fractionkey { BadKey, Column, Fraction, TooLarge, decode, decode_ints, encode, key_size }
 import random
-import ./columns { hex }
+import ./helpers { all_columns, bit_flips, hex, key_in, oriented }
 import ./plain
 import ./samples
 
@@ -56,11 +56,11 @@ test "decoding still refuses a null" {
 }
 
 test "a column's own null is the only outer byte that it reads" {
-  column = each(columns.all())
+  column = each(all_columns())
   after = hex(each("", "0006", "ffff"))
   for first in hex("0001020304050607f8f9fafbfcfdfeff") {
     bytes = concat([[first], after])
-    if bytes[..1] == columns.key(column, none) {
+    if bytes[..1] == key_in(column, none) {
       expect column.read(bytes) == (none, 1)
       expect column.read_ints(bytes) == (none, 1)
     } else {
@@ -71,10 +71,10 @@ test "a column's own null is the only outer byte that it reads" {
 }
 
 test "a key reads back in lowest terms, whatever follows it" (seed: Int, after: List<u8>) {
-  column = each(columns.all())
+  column = each(all_columns())
   var rng = random.new(seed)
   value = samples.fraction(edit rng, 40)
-  key = columns.key(
+  key = key_in(
     column,
     Fraction(value.numerator.mul_int(-6), value.denominator.to_integer().mul_int(-6)),
   )
@@ -84,16 +84,16 @@ test "a key reads back in lowest terms, whatever follows it" (seed: Int, after: 
 }
 
 test "Ints read back up to the edges of their range" {
-  column = each(columns.all())
+  column = each(all_columns())
   (n, d) = (each(Int.min_value(), -1, 1, Int.max_value() - 1), each(1, Int.max_value()))
-  key = columns.key(column, Fraction.from_ints(n, d))
+  key = key_in(column, Fraction.from_ints(n, d))
   expect column.read_ints(key + [0xff]) == ((n, d), key.size)
 }
 
 test "a part that doesn't fit is too large, unless the key is damaged too" {
-  column = each(columns.all())
+  column = each(all_columns())
   (large, one) = (Integer.from_int(2).pow(each(63, 64, 200)), Integer.from_int(1))
-  key = columns.key(column, each(Fraction(large, one), Fraction(one.neg(), large)))
+  key = key_in(column, each(Fraction(large, one), Fraction(one.neg(), large)))
   expect column.read_ints(key + [0, 6]) fails TooLarge {}
   expect column.read_ints(key[..key.size - 1]) fails BadKey.truncated
 }
@@ -111,8 +111,8 @@ fn ints_verdict(column: Column, bytes: [u8]) -> Text {
 
 // A column has to make the same of its form of some bytes as the decoders do of the ascending form.
 fn expect_same_as_ascending(column: Column, ascending: [u8]) {
-  bytes = columns.oriented(column, ascending)
-  if bytes.starts_with(columns.key(column, none)) { return }
+  bytes = oriented(column, ascending)
+  if bytes.starts_with(key_in(column, none)) { return }
   size = key_size(ascending) catch reason {
     expect verdict(column, bytes) == "{reason}"
     expect ints_verdict(column, bytes) == "{reason}"
@@ -129,7 +129,7 @@ fn expect_same_as_ascending(column: Column, ascending: [u8]) {
 }
 
 test "any two bytes are read as their ascending form is" {
-  column = each(columns.all())
+  column = each(all_columns())
   after = hex(each("", "0006", "ffff"))
   for n in 0..1 << 16 {
     expect_same_as_ascending(column, concat([u16(n).be_bytes(), after]))
@@ -137,22 +137,18 @@ test "any two bytes are read as their ascending form is" {
 }
 
 test "a damaged or cut entry is read as its ascending form is" (seed: Int) {
-  column = each(columns.all())
+  column = each(all_columns())
   var rng = random.new(seed)
   entry = encode(samples.fraction(edit rng, 8)) + rng.bytes(3)
   for size in 0..=entry.size { expect_same_as_ascending(column, entry[..size]) }
-  for bit in 0..8 * entry.size {
-    var damaged = copy entry
-    damaged[bit / 8] ^= u8(1) << (bit % 8)
-    expect_same_as_ascending(column, damaged)
-  }
+  for damaged in bit_flips(entry) { expect_same_as_ascending(column, damaged) }
 }
 
 test "a last term of 1 is refused in every column, however long the key is" (seed: Int) {
-  column = each(columns.all())
+  column = each(all_columns())
   var rng = random.new(seed)
   terms = samples.terms(edit rng, 40) + [Nat.from_u64(1)]
-  key = columns.oriented(column, plain.key_of_terms(each(false, true), terms))
+  key = oriented(column, plain.key_of_terms(each(false, true), terms))
   expect column.read(key) fails BadKey.last_term_is_one
   expect column.read_ints(key) fails BadKey.last_term_is_one
 }

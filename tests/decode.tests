@@ -1,6 +1,7 @@
 import big { Integer, Nat }
 import fractionkey { BadKey, Fraction, TooLarge, decode, decode_ints, encode, key_size }
 import random
+import ./helpers { bit_flips }
 import ./plain
 import ./samples
 
@@ -82,9 +83,5 @@ test "a key with any bit flipped is canonical or rejected" (seed: Int) {
   var rng = random.new(seed)
   key = encode(samples.fraction(edit rng, 8))
   expect expect_canonical_or_rejected(key)
-  for bit in 0..8 * key.size {
-    var damaged = copy key
-    damaged[bit / 8] ^= u8(1) << (bit % 8)
-    _ = expect_canonical_or_rejected(damaged)
-  }
+  for damaged in bit_flips(key) { _ = expect_canonical_or_rejected(damaged) }
 }

@@ -1,15 +1,11 @@
 // Keys that have other bytes after them.
 
 import big { Integer, Nat }
-import codec
 import fractionkey { BadKey, Bounds, Fraction, bounds, decode, decode_ints, encode, key_size }
 import random
+import ./helpers { bit_flips, hex }
 import ./plain
 import ./samples
-
-fn hex(digits: Str) -> List<u8> {
-  codec.from_hex(digits) else panic("a test's bytes are in hex")
-}
 
 fn only(value: Fraction) -> Bounds {
   Bounds { lower: :inclusive(value), upper: :inclusive(value) }
@@ -90,11 +86,7 @@ test "bounds refuses any two bytes just as key_size does, whatever follows them"
 test "bounds refuses a damaged entry just as key_size does" (seed: Int) {
   var rng = random.new(seed)
   entry = encode(samples.fraction(edit rng, 8)) + rng.bytes(3)
-  for bit in 0..8 * entry.size {
-    var damaged = copy entry
-    damaged[bit / 8] ^= u8(1) << (bit % 8)
-    expect_same_verdict(damaged)
-  }
+  for damaged in bit_flips(entry) { expect_same_verdict(damaged) }
 }
 
 test "decoding still catches stray bytes, worked by hand" {

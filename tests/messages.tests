@@ -1,7 +1,7 @@
 import fractionkey {
   BadKey, Column, OutOfOrder, TooLarge, ZeroDenominator, bounds, decode, encode_ints,
 }
-import ./columns { hex }
+import ./helpers { all_columns, hex, oriented }
 
 test "each failure has a message of its own" {
   var messages = Set.of(BadKey.all.map(reason => "{reason}"))
@@ -29,14 +29,14 @@ test "bounds print as an interval" {
 }
 
 test "a column's interval prints just as a key's does" {
-  column = each(columns.all())
+  column = each(all_columns())
   (digits, text) = each(("e0", "[3, 13/4]"), ("9f800001", "[1/2, 1/2]"), ("f7", "[1023, inf)"))
-  expect "{column.bounds(columns.oriented(column, hex(digits)))}" == text
+  expect "{column.bounds(oriented(column, hex(digits)))}" == text
   expect "{bounds(hex(digits))}" == text
 }
 
 test "a column's other bounds print in words" {
-  column = each(columns.all())
+  column = each(all_columns())
   expect "{column.bounds(hex(if column.nulls == :first { "01" } else { "fe0004" }))}" == "null"
   expect "{column.bounds([])}" == "any value or null"
 }

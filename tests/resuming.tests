@@ -1,7 +1,7 @@
 import codec
 import fractionkey { Bounds, Column, Fraction, Scan }
 import random
-import ./columns { hex }
+import ./helpers { all_columns, hex, key_in, short_strings }
 import ./samples
 
 const ratio = Column { direction: :descending, nulls: :last }
@@ -91,21 +91,13 @@ test "turning back needs the query's own scan" {
   expect found(entries, whole.before(entries[2])) == entries[..2]
 }
 
-// All the strings of up to `max_size` bytes that are made of the two least and two greatest bytes.
-fn short_strings(max_size: Int) -> List<List<u8>> {
-  var strings: List<List<u8>> = [[]]
-  if max_size == 0 { return strings }
-  for first in hex("0001feff") {
-    for rest in short_strings(max_size - 1) { strings.push([first] + rest) }
-  }
-
-  strings
-}
+// The two least bytes and the two greatest.
+const outer_bytes: List<u8> = [0x00, 0x01, 0xfe, 0xff]
 
 test "every short scan is resumed exactly, from every short position" {
-  entries = short_strings(3)
-  for start in short_strings(2) {
-    for end in short_strings(2).filter(other => start <= other) {
+  entries = short_strings(outer_bytes, 3)
+  for start in short_strings(outer_bytes, 2) {
+    for end in short_strings(outer_bytes, 2).filter(other => start <= other) {
       scan = Scan { start, end }
       all = found(entries, scan)
       for position in entries {
@@ -148,7 +140,7 @@ fn read_in_batches(
 }
 
 test "batches of any size give each entry once and in order, in every kind of column" (seed: Int) {
-  column = each(columns.all())
+  column = each(all_columns())
   var rng = random.new(seed)
 
   // There are few values, so many rows tie, and some entries are prefixes of others.
@@ -158,10 +150,10 @@ test "batches of any size give each entry once and in order, in every kind of co
     Fraction.from_ints(355, 113),
     samples.fraction(edit rng, 6),
   ]
-  endings = short_strings(2)
+  endings = short_strings(outer_bytes, 2)
   var entries = List<List<u8>>()
   for _ in 0..80 {
-    key = columns.key(column, values[rng.below(values.size)])
+    key = key_in(column, values[rng.below(values.size)])
     entries.push_unique([u8(rng.between(6, 8))] + key + endings[rng.below(endings.size)])
   }
 

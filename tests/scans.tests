@@ -1,6 +1,6 @@
 import fractionkey { Bound, Bounds, Column, Fraction, Scan }
 import random { Rng }
-import ./columns { hex }
+import ./helpers { all_columns, hex, key_in }
 import ./samples
 
 data Row { entry: List<u8>, leading: List<u8>, value: Fraction? }
@@ -11,7 +11,7 @@ fn index(column: Column, leadings: [List<u8>], values: [Fraction?]) -> List<Row>
   for leading in leadings {
     for value in values {
       for after in ["", "0006", "ffff"] {
-        rows.push(Row { entry: leading + columns.key(column, value) + hex(after), leading, value })
+        rows.push(Row { entry: leading + key_in(column, value) + hex(after), leading, value })
       }
     }
   }
@@ -57,7 +57,7 @@ fn sample_index(column: Column) -> List<Row> {
 }
 
 test "a scan finds just the entries in its interval, worked by hand" {
-  column = each(columns.all())
+  column = each(all_columns())
   (query, wanted, count) = each(
     ("(1/3, 1/2]", "2/5 1/2", 6),
     ("[1/3, 2/4)", "1/3 2/5", 6),
@@ -73,7 +73,7 @@ test "a scan finds just the entries in its interval, worked by hand" {
 }
 
 test "values and nulls have separate scans, whatever the leading bytes are" {
-  column = each(columns.all())
+  column = each(all_columns())
   leading = hex(each("07ff", "", "ffff"))
   rows = if leading == hex("07ff") {
     sample_index(column)
@@ -88,7 +88,7 @@ test "values and nulls have separate scans, whatever the leading bytes are" {
 }
 
 test "a scan's start equals its end only if its interval is empty, worked by hand" {
-  column = each(columns.all())
+  column = each(all_columns())
   leading = hex(each("07ff", "", "ffff"))
   empty = column.scan(leading, interval(each("[1/2, 1/3]", "(1/2, 1/2)", "[1/2, 2/4)")))
   expect empty.start == empty.end
@@ -97,8 +97,8 @@ test "a scan's start equals its end only if its interval is empty, worked by han
 }
 
 test "the samples include keys that end in ff, whose last byte can't be raised" {
-  expect columns.key(Column {}, fraction("9/8")) == hex("c1ff")
-  expect columns.key(Column { direction: :descending }, fraction("355/113")) == hex("1f62ffff")
+  expect key_in(Column {}, fraction("9/8")) == hex("c1ff")
+  expect key_in(Column { direction: :descending }, fraction("355/113")) == hex("1f62ffff")
 }
 
 // Checks a scan against comparing the values themselves.
@@ -124,7 +124,7 @@ fn every_bound(limits: [Fraction]) -> List<Bound> {
 }
 
 test "every interval between small fractions is scanned exactly" {
-  column = each(columns.all())
+  column = each(all_columns())
   var limits = List<Fraction>(), held: List<Fraction?> = [none]
   for n in -9..=9 {
     for d in [1, 2, 8] { limits.push(Fraction.from_ints(n, d)) }
@@ -150,7 +150,7 @@ fn with_neighbors(edit rng: Rng) -> List<Fraction> {
 }
 
 test "a scan tells a long fraction from its neighbors" (seed: Int, before: List<u8>) {
-  column = each(columns.all())
+  column = each(all_columns())
   var rng = random.new(seed)
   limits = with_neighbors(edit rng) + with_neighbors(edit rng)
   leadings = ["00", "fe", "ff"].map(last => before + hex(last))

@@ -1,7 +1,7 @@
 // Indexes whose leading bytes are a shop's name, in each of the forms that README.md advises.
 
 import fractionkey { Bounds, Column, Fraction, Scan }
-import ./columns { hex }
+import ./helpers { all_columns, hex, key_in, short_strings }
 
 const all_values = Bounds { lower: :unbounded, upper: :unbounded }
 
@@ -47,20 +47,13 @@ test "a column's key can be in the leading bytes of the next column" {
   expect found(index, second.scan_nulls(hex("079f80"))) == [index[2]]
 }
 
-// These have bytes that could be taken for an end marker, a size, a null or the start of a key.
-fn short_names() -> List<List<u8>> {
-  var names: List<List<u8>> = [hex("")]
-  for _ in 0..3 {
-    names = [hex("")] + names.flat_map(name => hex("0001029ffeff").map(byte => name + [byte]))
-  }
-
-  names
-}
-
 test "in each form, every short name's scans find just its own rows" {
-  (column, form) = (each(columns.all()), each(Form.all))
-  leadings = short_names().filter_map(name => form.leading(name))
-  (half, null) = (columns.key(column, Fraction.from_ints(1, 2)), columns.key(column, none))
+  (column, form) = (each(all_columns()), each(Form.all))
+
+  // These bytes could be taken for an end marker, a size, a null or the start of a key.
+  names = short_strings(hex("0001029ffeff"), 3)
+  leadings = names.filter_map(name => form.leading(name))
+  (half, null) = (key_in(column, Fraction.from_ints(1, 2)), key_in(column, none))
   index = leadings.flat_map(leading => [leading + half, leading + null])
   expect leadings.size >= 36
   for leading in leadings {
