@@ -4,10 +4,7 @@
 import big { Nat }
 import fractionkey { Bounds, Column, Direction, Fraction, Nulls, Scan }
 import random
-
-fn check(is_true: Bool, rule: Str) {
-  if not is_true { panic("broken: {rule}") }
-}
+import ./support/helpers { check, long_entry }
 
 // A gear with no driving teeth has no ratio.
 data Gear { shop: u8, driven: Int, driving: Int }
@@ -93,9 +90,7 @@ fn scan_gears(column: Column) {
 // These calls take well under a second in all. If each read or copied what follows the key, that
 // would come to 19 TB.
 fn skip_what_follows(column: Column) {
-  var entry = List<u8>()
-  column.append_ints(edit entry, 22, 7)
-  entry.grow_by(64_000_000, 0xff)
+  entry = long_entry(column)
   value = Fraction.from_ints(22, 7)
   start = Clock.monotonic()
   for cut in 0..100_000 {
@@ -109,9 +104,7 @@ fn skip_what_follows(column: Column) {
 }
 
 fn resume_from_a_long_entry(column: Column) {
-  var entry = List<u8>()
-  column.append_ints(edit entry, 22, 7)
-  entry.grow_by(64_000_000, 0xff)
+  entry = long_entry(column)
   entries = [entry[..entry.size - 1] + [0xfe], entry, entry + [0]]
   scan = column.scan([], Bounds { lower: :unbounded, upper: :unbounded })
   check(found(entries, scan.after(entry)) == entries[2..], "a scan resumes after a long entry")

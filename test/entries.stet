@@ -1,7 +1,8 @@
 // Finds the bounds of the entries and separators of a large index, and of one very long entry.
 
-import fractionkey { Fraction, bounds, encode_ints, separator }
+import fractionkey { Column, Fraction, bounds, encode_ints, separator }
 import random
+import ./support/helpers { check, long_entry }
 
 // With so few ratios, nearly every page break falls between two rows that have the same one.
 fn index_with_ties() {
@@ -16,9 +17,10 @@ fn index_with_ties() {
   rows.sort()
   for i, (entry, driven, driving) in rows {
     value = Fraction.from_ints(driven, driving)
-    if not bounds(entry[..8]).contains(value) { panic("a cut entry's bounds miss its value") }
-    if i > 0 and i % 100 == 0 and not bounds(separator(rows[i - 1].0, entry)).contains(value) {
-      panic("a separator's bounds miss the value on its right")
+    check(bounds(entry[..8]).contains(value), "a cut entry's bounds contain its value")
+    if i > 0 and i % 100 == 0 {
+      divider = separator(rows[i - 1].0, entry)
+      check(bounds(divider).contains(value), "a separator's bounds contain the value on its right")
     }
   }
 }
@@ -26,13 +28,13 @@ fn index_with_ties() {
 // These calls take well under a second in all. If each read or copied the columns, that would come
 // to 6.4 TB.
 fn skip_long_columns() {
-  entry = encode_ints(22, 7) + List.filled(64_000_000, u8(0xff))
+  entry = long_entry(Column {})
   value = Fraction.from_ints(22, 7)
   start = Clock.monotonic()
   for cut in 0..100_000 {
     interval = bounds(entry[..entry.size - cut])
-    if not interval.contains(value) { panic("a long entry's bounds miss its value") }
-    if Clock.monotonic() - start > 20s { panic("the bytes after a key cost time") }
+    check(interval.contains(value), "a long entry's bounds contain its value")
+    check(Clock.monotonic() - start <= 20s, "the bytes after a key cost no time")
   }
 
   Console.print("100,000 bounds of a 64 MB entry took {Clock.monotonic() - start}")

@@ -3,13 +3,7 @@
 import big { Integer, Nat }
 import fractionkey { Fraction }
 import random
-
-fn check(is_true: Bool, rule: Str) {
-  if not is_true {
-    Console.print("broken: {rule}")
-    panic("a rule was broken")
-  }
-}
+import ./support/helpers { check }
 
 // Returns the fraction whose continued fraction is `term`, 2^doublings times over.
 fn repeating(term: Nat, doublings: Int) -> Fraction {

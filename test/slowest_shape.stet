@@ -2,6 +2,7 @@
 
 import big { Nat }
 import fractionkey { BadKey, Column, Fraction, bounds, decode, encode }
+import ./support/helpers { check }
 
 fn refusal(read: fn() fails BadKey) -> BadKey? {
   read() catch reason { return reason }
@@ -15,8 +16,8 @@ fn time_refusals(key: [u8]) -> Duration {
   stray = refusal(() => { _ = decode(entry) })
   cut = refusal(() => { _ = Column {}.read(key[..key.size - 1]) })
   time = Clock.monotonic() - start
-  if stray != :trailing_bytes { panic("a stray byte should be refused as that") }
-  if cut != :truncated { panic("a cut key should be refused as that") }
+  check(stray == :trailing_bytes, "a stray byte is refused as that")
+  check(cut == :truncated, "a cut key is refused as that")
   time
 }
 
@@ -26,14 +27,14 @@ fn main() {
   for _ in 0..25_000 { (above, below) = (term.mul(above).add(below), above) }
   numerator = above.to_integer().sub(below.to_integer())
   key = encode(Fraction { numerator, denominator: below })
-  if key.size != 246_876 { panic("each term should take 79 bits") }
+  check(key.size == 246_876, "each term takes 79 bits")
 
   start = Clock.monotonic()
   value = decode(key)
   decoding = Clock.monotonic() - start
   refusing = time_refusals(key)
   Console.print("Decoding took {decoding}, and two refusals took {refusing}")
-  if refusing >= decoding / 20 { panic("a bad key should be refused quickly") }
-  if encode(value) != key { panic("the decoded value has another key") }
-  if not bounds(key[..key.size - 1]).contains(value) { panic("a cut key's bounds miss its value") }
+  check(refusing < decoding / 20, "a bad key is refused quickly")
+  check(encode(value) == key, "the decoded value has the same key")
+  check(bounds(key[..key.size - 1]).contains(value), "a cut key's bounds contain its value")
 }
