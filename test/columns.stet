@@ -4,37 +4,32 @@
 import big { Nat }
 import fractionkey { Bounds, Column, Direction, Fraction, Nulls, Scan }
 import random
+import ./support/engine { Index }
 import ./support/helpers { check, long_entry }
 
 // A gear with no driving teeth has no ratio.
 data Gear { shop: u8, driven: Int, driving: Int }
 
-fn found(entries: [List<u8>], scan: Scan) -> [List<u8>] {
-  first = entries.partition_point(entry => entry < scan.start)
-  end = entries.partition_point(entry => entry < scan.end)
-  entries[first..end]
-}
-
 // Returns the row numbers that an engine would read, in order of row.
-fn rows_in(entries: [List<u8>], scan: Scan) -> List<Int> {
-  found(entries, scan).map(entry => Int(entry.load_be32(entry.size - 4))).sorted()
+fn rows_in(index: Index, scan: Scan) -> List<Int> {
+  index.found(scan).map(entry => Int(entry.load_be32(entry.size - 4))).sorted()
 }
 
-fn read_in_batches(entries: [List<u8>], query: Scan, size: Size) {
-  all = found(entries, query)
+fn read_in_batches(index: Index, query: Scan, size: Size) {
+  all = index.found(query)
   var forwards = query, backwards = query
   for done in 0..all.size by size {
-    next = found(entries, forwards).first_items(size)
+    next = index.found(forwards).first_items(size)
     check(next == all[done..].first_items(size), "a batch starts where the last one stopped")
     forwards = forwards.after(next[next.size - 1])
 
-    previous = found(entries, backwards).last_items(size)
+    previous = index.found(backwards).last_items(size)
     check(previous == all[..all.size - done].last_items(size), "so does one that's read backwards")
     backwards = backwards.before(previous[0])
   }
 
-  check(found(entries, forwards).is_empty(), "nothing is left after the last batch")
-  check(found(entries, backwards).is_empty(), "nothing is left before the first batch")
+  check(index.found(forwards).is_empty(), "nothing is left after the last batch")
+  check(index.found(backwards).is_empty(), "nothing is left before the first batch")
 }
 
 fn rows_where(gears: [Gear], is_wanted: fn(Gear) -> Bool) -> List<Int> {
@@ -63,10 +58,10 @@ fn scan_gears(column: Column) {
     entries.push(entry)
   }
 
-  entries.sort()
+  index = Index(entries)
   nulls = rows_where(gears, gear => gear.shop == 7 and gear.driving == 0)
-  check(rows_in(entries, column.scan_nulls([7])) == nulls, "a scan finds just the nulls")
-  read_in_batches(entries, column.scan_nulls([7]), 100)
+  check(rows_in(index, column.scan_nulls([7])) == nulls, "a scan finds just the nulls")
+  read_in_batches(index, column.scan_nulls([7]), 100)
 
   // Each interval is above a/b and at most c/d.
   for (a, b, c, d) in [(1, 3, 1, 2), (1, 1, 9, 8), (9, 8, 22, 7), (0, 1, 100, 10), (2, 1, 1, 1)] {
@@ -82,8 +77,8 @@ fn scan_gears(column: Column) {
         and gear.driven * d <= c * gear.driving
     })
 
-    check(rows_in(entries, column.scan([7], interval)) == wanted, "a scan finds just its rows")
-    for size in [1, 100] { read_in_batches(entries, column.scan([7], interval), size) }
+    check(rows_in(index, column.scan([7], interval)) == wanted, "a scan finds just its rows")
+    for size in [1, 100] { read_in_batches(index, column.scan([7], interval), size) }
   }
 }
 
@@ -105,10 +100,10 @@ fn skip_what_follows(column: Column) {
 
 fn resume_from_a_long_entry(column: Column) {
   entry = long_entry(column)
-  entries = [entry[..entry.size - 1] + [0xfe], entry, entry + [0]]
+  index = Index([entry[..entry.size - 1] + [0xfe], entry, entry + [0]])
   scan = column.scan([], Bounds { lower: :unbounded, upper: :unbounded })
-  check(found(entries, scan.after(entry)) == entries[2..], "a scan resumes after a long entry")
-  check(found(entries, scan.before(entry)) == entries[..1], "a scan resumes before a long entry")
+  check(index.found(scan.after(entry)) == index.entries[2..], "a scan resumes after a long entry")
+  check(index.found(scan.before(entry)) == index.entries[..1], "a scan resumes before a long entry")
 }
 
 fn use_a_million_bits(column: Column) {

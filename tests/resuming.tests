@@ -1,6 +1,7 @@
 import codec
 import fractionkey { Bounds, Column, Fraction, Scan }
 import random
+import /test/support/engine { Index }
 import ./helpers { all_columns, hex, key_in, short_strings }
 import ./samples
 
@@ -21,16 +22,10 @@ fn query() -> Scan {
   })
 }
 
-// Does what an engine would.
-fn found(entries: [List<u8>], scan: Scan) -> List<List<u8>> {
-  expect scan.start <= scan.end
-  entries.filter(entry => scan.start <= entry and entry < scan.end)
-}
-
 // What a scan finds in the sample index, with any more entries added to that.
 fn finds(scan: Scan, added: Str = "") -> Text {
-  entries = "{sample_index} {added}".words().map(word => hex(word)).sorted()
-  found(entries, scan).map(entry => codec.hex(entry)).join(" ")
+  index = Index("{sample_index} {added}".words().map(word => hex(word)))
+  index.found(scan).map(entry => codec.hex(entry)).join(" ")
 }
 
 test "after an entry, a scan finds the rest, including those that tie with it" {
@@ -86,24 +81,25 @@ test "a scan can be resumed again, and the one that was given doesn't change" {
 
 test "turning back needs the query's own scan" {
   entries = ["079f800000", "079f800001", "079f800002", "079f800003"].map(hex)
+  index = Index(entries)
   whole = Column {}.scan([7], Bounds { lower: :unbounded, upper: :unbounded })
-  expect found(entries, whole.after(entries[1]).before(entries[2])).is_empty()
-  expect found(entries, whole.before(entries[2])) == entries[..2]
+  expect index.found(whole.after(entries[1]).before(entries[2])).is_empty()
+  expect index.found(whole.before(entries[2])) == entries[..2]
 }
 
 // The two least bytes and the two greatest.
 const outer_bytes: List<u8> = [0x00, 0x01, 0xfe, 0xff]
 
 test "every short scan is resumed exactly, from every short position" {
-  entries = short_strings(outer_bytes, 3)
+  index = Index(short_strings(outer_bytes, 3))
   for start in short_strings(outer_bytes, 2) {
     for end in short_strings(outer_bytes, 2).filter(other => start <= other) {
       scan = Scan { start, end }
-      all = found(entries, scan)
-      for position in entries {
+      all = index.found(scan)
+      for position in index.entries {
         (after, before) = (scan.after(position), scan.before(position))
-        expect found(entries, after) == all.filter(entry => entry > position)
-        expect found(entries, before) == all.filter(entry => entry < position)
+        expect index.found(after) == all.filter(entry => entry > position)
+        expect index.found(before) == all.filter(entry => entry < position)
         expect after.end == end and before.start == start
       }
     }
@@ -120,15 +116,15 @@ test "a scan that was built the wrong way round resumes to one that's empty" {
 // Reads a scan to its end, in batches whose sizes come round in turn. An engine may keep the
 // resumed scan between batches, or resume the query's own scan each time.
 fn read_in_batches(
-  entries: [List<u8>],
+  index: Index,
   whole: Scan,
   sizes: [Int],
   is_backwards: Bool,
   keeps_the_scan: Bool,
 ) -> List<List<u8>> {
   var scan = whole, seen = List<List<u8>>()
-  for turn in 0..=entries.size {
-    left = if is_backwards { found(entries, scan).reversed() } else { found(entries, scan) }
+  for turn in 0..=index.entries.size {
+    left = if is_backwards { index.found(scan).reversed() } else { copy index.found(scan) }
     batch = left.first_items(sizes[turn % sizes.size])
     position = batch.last() else return seen
     seen.extend(batch)
@@ -157,7 +153,7 @@ test "batches of any size give each entry once and in order, in every kind of co
     entries.push_unique([u8(rng.between(6, 8))] + key + endings[rng.below(endings.size)])
   }
 
-  entries.sort()
+  index = Index(entries)
   sizes = List.filled_by(1 + rng.below(3), _ => 1 + rng.below(8))
   limit = Fraction.from_ints(9, 8)
   for scan in [
@@ -166,10 +162,10 @@ test "batches of any size give each entry once and in order, in every kind of co
     column.scan([7], Bounds { lower: :exclusive(limit), upper: :unbounded }),
     column.scan([7], Bounds { lower: :inclusive(limit), upper: :inclusive(limit) }),
   ] {
-    all = found(entries, scan)
+    all = index.found(scan)
     for keeps_the_scan in [false, true] {
-      expect read_in_batches(entries, scan, sizes, is_backwards: false, keeps_the_scan) == all
-      expect read_in_batches(entries, scan, sizes, is_backwards: true, keeps_the_scan)
+      expect read_in_batches(index, scan, sizes, is_backwards: false, keeps_the_scan) == all
+      expect read_in_batches(index, scan, sizes, is_backwards: true, keeps_the_scan)
         == all.reversed()
     }
   }

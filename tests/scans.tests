@@ -1,12 +1,14 @@
-import fractionkey { Bound, Bounds, Column, Fraction, Scan }
+import fractionkey { Bound, Bounds, Column, Fraction }
 import random { Rng }
+import /test/support/engine { Index }
 import ./helpers { all_columns, hex, key_in }
 import ./samples
 
 data Row { entry: List<u8>, leading: List<u8>, value: Fraction? }
 
-// Each value is under each of the leading bytes, with three different things after its key.
-fn index(column: Column, leadings: [List<u8>], values: [Fraction?]) -> List<Row> {
+// Each value is under each of the leading bytes, with three different things after its key. The
+// rows are in byte order.
+fn rows_of(column: Column, leadings: [List<u8>], values: [Fraction?]) -> List<Row> {
   var rows = List<Row>()
   for leading in leadings {
     for value in values {
@@ -16,13 +18,13 @@ fn index(column: Column, leadings: [List<u8>], values: [Fraction?]) -> List<Row>
     }
   }
 
-  rows
+  rows.sorted_by(row => row.entry[..])
 }
 
-// Does what an engine would.
-fn found(rows: [Row], scan: Scan) -> List<Row> {
-  expect scan.start <= scan.end
-  rows.filter(row => scan.start <= row.entry and row.entry < scan.end)
+fn entries_of(rows: [Row]) -> List<List<u8>> { rows.map(row => row.entry) }
+
+fn index_of(column: Column, leadings: [List<u8>], values: [Fraction?]) -> Index {
+  Index(entries_of(rows_of(column, leadings, values)))
 }
 
 fn fraction(text: Str) -> Fraction {
@@ -52,8 +54,8 @@ fn bound(text: Str, is_inclusive: Bool) -> Bound {
 
 const ratios = "-41/12 0 1/3 2/5 1/2 9/8 355/113 22/7"
 
-fn sample_index(column: Column) -> List<Row> {
-  index(column, [hex("07fe"), hex("07ff"), hex("0800")], values("{ratios} null"))
+fn sample_index(column: Column) -> Index {
+  index_of(column, [hex("07fe"), hex("07ff"), hex("0800")], values("{ratios} null"))
 }
 
 test "a scan finds just the entries in its interval, worked by hand" {
@@ -67,24 +69,25 @@ test "a scan finds just the entries in its interval, worked by hand" {
     ("[1/2, 2/4]", "1/2", 3),
   )
 
-  rows = found(sample_index(column), column.scan(hex("07ff"), interval(query)))
-  expect rows == index(column, [hex("07ff")], values(wanted))
-  expect rows.size == count
+  index = sample_index(column)
+  found = index.found(column.scan(hex("07ff"), interval(query)))
+  expect found == index_of(column, [hex("07ff")], values(wanted)).entries
+  expect found.size == count
 }
 
 test "values and nulls have separate scans, whatever the leading bytes are" {
   column = each(all_columns())
   leading = hex(each("07ff", "", "ffff"))
-  rows = if leading == hex("07ff") {
+  index = if leading == hex("07ff") {
     sample_index(column)
   } else {
-    index(column, [leading], values("{ratios} null"))
+    index_of(column, [leading], values("{ratios} null"))
   }
 
-  not_null = found(rows, column.scan(leading, interval("(-inf, inf)")))
-  expect not_null == index(column, [leading], values(ratios)) and not_null.size == 24
-  nulls = found(rows, column.scan_nulls(leading))
-  expect nulls == index(column, [leading], [none]) and nulls.size == 3
+  not_null = index.found(column.scan(leading, interval("(-inf, inf)")))
+  expect not_null == index_of(column, [leading], values(ratios)).entries and not_null.size == 24
+  nulls = index.found(column.scan_nulls(leading))
+  expect nulls == index_of(column, [leading], [none]).entries and nulls.size == 3
 }
 
 test "a scan's start equals its end only if its interval is empty, worked by hand" {
@@ -104,8 +107,8 @@ test "the samples include keys that end in ff, whose last byte can't be raised" 
 // Checks a scan against comparing the values themselves.
 fn expect_exact(column: Column, rows: [Row], leading: [u8], query: Bounds) {
   scan = column.scan(leading, query)
-  expect found(rows, scan)
-    == rows.filter(row => row.leading == leading and row.value is some(v) and query.contains(v))
+  wanted = rows.filter(row => row.leading == leading and row.value is some(v) and query.contains(v))
+  expect Index(entries_of(rows)).found(scan) == entries_of(wanted)
   expect (scan.start == scan.end) == is_empty(query)
 }
 
@@ -131,7 +134,7 @@ test "every interval between small fractions is scanned exactly" {
     for d in [1, 7, 8] { held.push(Fraction.from_ints(n, d)) }
   }
 
-  rows = index(column, [hex("ff")], held)
+  rows = rows_of(column, [hex("ff")], held)
   for lower in every_bound(limits) {
     for upper in every_bound(limits) {
       expect_exact(column, rows, hex("ff"), Bounds { lower, upper })
@@ -156,10 +159,11 @@ test "a scan tells a long fraction from its neighbors" (seed: Int, before: List<
   leadings = ["00", "fe", "ff"].map(last => before + hex(last))
   var held: List<Fraction?> = [none]
   for limit in limits { held.push(limit) }
-  rows = index(column, leadings, held)
+  rows = rows_of(column, leadings, held)
+  index = Index(entries_of(rows))
   ends = every_bound(limits)
   for leading in leadings {
-    expect found(rows, column.scan_nulls(leading)) == index(column, [leading], [none])
+    expect index.found(column.scan_nulls(leading)) == index_of(column, [leading], [none]).entries
     for _ in 0..10 {
       (lower, upper) = (ends[rng.below(ends.size)], ends[rng.below(ends.size)])
       expect_exact(column, rows, leading, Bounds { lower, upper })

@@ -1,6 +1,7 @@
 // Indexes whose leading bytes are a shop's name, in each of the forms that README.md advises.
 
 import fractionkey { Bounds, Column, Fraction, Scan }
+import /test/support/engine { Index }
 import ./helpers { all_columns, hex, key_in, short_strings }
 
 const all_values = Bounds { lower: :unbounded, upper: :unbounded }
@@ -16,35 +17,31 @@ fn Form.leading(self, name: [u8]) -> List<u8>? {
   }
 }
 
-fn found(index: [List<u8>], scan: Scan) -> List<List<u8>> {
-  index.filter(entry => scan.start <= entry and entry < scan.end)
-}
-
 test "a name that holds the end marker doesn't put its rows in another shop's scan" {
   leadings = ["6162", "61620063"].filter_map(name => Form.end_marker.leading(hex(name)))
-  index = leadings.map(leading => leading + hex("9f800002"))
-  expect found(index, Column {}.scan(hex("616200"), all_values)) == [hex("6162009f800002")]
+  index = Index(leadings.map(leading => leading + hex("9f800002")))
+  expect index.found(Column {}.scan(hex("616200"), all_values)) == [hex("6162009f800002")]
 }
 
 test "names with an end marker have their own values and nulls, worked by hand" {
-  index = ["616200010003", "6162009f800001", "61626300010004", "616263009f800002"].map(hex)
-  expect found(index, Column {}.scan(hex("616200"), all_values)) == [hex("6162009f800001")]
-  expect found(index, Column {}.scan_nulls(hex("616200"))) == [hex("616200010003")]
+  index = Index(["616200010003", "6162009f800001", "61626300010004", "616263009f800002"].map(hex))
+  expect index.found(Column {}.scan(hex("616200"), all_values)) == [hex("6162009f800001")]
+  expect index.found(Column {}.scan_nulls(hex("616200"))) == [hex("616200010003")]
 }
 
 test "names with their size first have their own rows, worked by hand" {
-  index = ["0261629f800001", "036162639f800002", "04616200639f800003"].map(hex)
+  index = Index(["0261629f800001", "036162639f800002", "04616200639f800003"].map(hex))
   for i, leading in ["026162", "03616263", "0461620063"] {
-    expect found(index, Column {}.scan(hex(leading), all_values)) == [index[i]]
+    expect index.found(Column {}.scan(hex(leading), all_values)) == [index.entries[i]]
   }
 }
 
 test "a column's key can be in the leading bytes of the next column" {
-  index = ["079f801f610001", "079f807f0002", "079f80fe0003", "07c01f610004"].map(hex)
+  index = Index(["079f801f610001", "079f807f0002", "079f80fe0003", "07c01f610004"].map(hex))
   second = Column { direction: :descending, nulls: :last }
   positive = Bounds { lower: :exclusive(Fraction.from_ints(0, 1)), upper: :unbounded }
-  expect found(index, second.scan(hex("079f80"), positive)) == [index[0]]
-  expect found(index, second.scan_nulls(hex("079f80"))) == [index[2]]
+  expect index.found(second.scan(hex("079f80"), positive)) == [index.entries[0]]
+  expect index.found(second.scan_nulls(hex("079f80"))) == [index.entries[2]]
 }
 
 test "in each form, every short name's scans find just its own rows" {
@@ -54,11 +51,11 @@ test "in each form, every short name's scans find just its own rows" {
   names = short_strings(hex("0001029ffeff"), 3)
   leadings = names.filter_map(name => form.leading(name))
   (half, null) = (key_in(column, Fraction.from_ints(1, 2)), key_in(column, none))
-  index = leadings.flat_map(leading => [leading + half, leading + null])
+  index = Index(leadings.flat_map(leading => [leading + half, leading + null]))
   expect leadings.size >= 36
   for leading in leadings {
-    expect found(index, column.scan(leading, all_values)) == [leading + half]
-    expect found(index, column.scan_nulls(leading)) == [leading + null]
+    expect index.found(column.scan(leading, all_values)) == [leading + half]
+    expect index.found(column.scan_nulls(leading)) == [leading + null]
   }
 }
 
@@ -69,5 +66,5 @@ test "breaking the rule shows one shop another's rows, as the warnings say" {
     (Column {}.scan_nulls("ab"), "6162019f800002"),
   )
 
-  expect found([hex(other_row)], scan) == [hex(other_row)]
+  expect Index([hex(other_row)]).found(scan) == [hex(other_row)]
 }
