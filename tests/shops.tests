@@ -17,10 +17,17 @@ fn Form.leading(self, name: [u8]) -> List<u8>? {
   }
 }
 
-test "a name that holds the end marker doesn't put its rows in another shop's scan" {
-  leadings = ["6162", "61620063"].filter_map(name => Form.end_marker.leading(hex(name)))
-  index = Index(leadings.map(leading => leading + hex("9f800002")))
-  expect index.found(Column {}.scan(hex("616200"), all_values)) == [hex("6162009f800002")]
+// These are "ab" and "ab\0c", with the end marker ff and then with their sizes first. The last test
+// here shows what happens if the marker is 00.
+test "a name that holds 00 keeps its rows out of another shop's scan, if 00 isn't the marker" {
+  column = each(all_columns())
+  leadings = each(["6162ff", "61620063ff"], ["026162", "0461620063"]).map(hex)
+  (half, null) = (key_in(column, Fraction.from_ints(1, 2)), key_in(column, none))
+  index = Index(leadings.flat_map(leading => [leading + half + [0, 2], leading + null + [0, 3]]))
+  for leading in leadings {
+    expect index.found(column.scan(leading, all_values)) == [leading + half + [0, 2]]
+    expect index.found(column.scan_nulls(leading)) == [leading + null + [0, 3]]
+  }
 }
 
 test "names with an end marker have their own values and nulls, worked by hand" {
