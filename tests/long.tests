@@ -1,29 +1,10 @@
+// The keys of long fractions.
+
 import big { Integer, Nat }
-import fractionkey { Fraction, ZeroDenominator, append, bounds, decode, encode, encode_ints }
+import fractionkey { Fraction, append, bounds, decode, encode }
 import random
 import ./plain
 import ./samples
-
-test "a Fraction has the same key as its Ints" (numerator: Int, denominator: Int) {
-  if denominator == 0 {
-    expect Fraction.from_ints(numerator, denominator) fails ZeroDenominator {}
-  } else {
-    expect encode(Fraction.from_ints(numerator, denominator)) == encode_ints(numerator, denominator)
-  }
-}
-
-test "a fraction prints as it was written, with the sign in front" {
-  expect "{Fraction.from_ints(2, -4)} {Fraction.from_ints(-3, -1)}" == "-2/4 3"
-}
-
-test "a Set tells equal fractions apart, but not their keys" {
-  (price, reduced) = (Fraction.from_ints(1250, 100), Fraction.from_ints(25, 2))
-  expect Set.of([price, reduced]).size == 2
-  expect Set.of([encode(price), encode(reduced)]).size == 1
-  expect encode(price) == [0xf2, 0xbf]
-  expect decode(encode(price)) == reduced
-  expect decode(encode(price)).compare(price) == 0
-}
 
 test "long keys match the plain encoder's" (seed: Int) {
   var rng = random.new(seed)

@@ -1,5 +1,7 @@
+// How values and failures print.
+
 import fractionkey {
-  BadKey, Column, OutOfOrder, TooLarge, ZeroDenominator, bounds, decode, encode_ints,
+  BadKey, Column, Fraction, OutOfOrder, TooLarge, ZeroDenominator, bounds, decode, encode_ints,
 }
 import ./helpers { all_columns, hex, oriented }
 
@@ -22,6 +24,10 @@ test "decode says what's wrong with a key" {
 
   printed = "{decode(hex(digits))}" catch reason { "{reason}" }
   expect printed == message
+}
+
+test "a fraction prints as it was written, with the sign in front" {
+  expect "{Fraction.from_ints(2, -4)} {Fraction.from_ints(-3, -1)}" == "-2/4 3"
 }
 
 test "bounds print as an interval" {
