@@ -25,6 +25,7 @@ pub module
 // `big`, whose multiplication and division split a long number in halves.
 must only panic explicitly
 
+import ./src/cut_key
 import ./src/euclid
 import ./src/format { is_key }
 import ./src/fraction
@@ -36,7 +37,7 @@ import ./src/spec/head as heads
 import ./src/spec/order
 import ./src/spec/values
 
-part columns, scans, src/proofs/columns, src/proofs/scans
+part columns, scans, src/proofs/columns, src/proofs/scans, src/proofs/separator
 
 pub type Fraction = fraction.Fraction
 pub type ZeroDenominator = fraction.ZeroDenominator
@@ -269,7 +270,7 @@ inline fn bounds_of(stored: [u8], is_descending: Bool, max_missing_bits: Size) -
     else return Bounds { lower: :unbounded, upper: :unbounded }
   known = Expansion.read(edit terms)
   if not known.is_complete {
-    return interval.around(known, terms.cut_term(), min(max_missing_bits, missing_bits_ceiling))
+    return cut_key.around(known, terms.cut_term(), min(max_missing_bits, missing_bits_ceiling))
   }
 
   proof values.key_settles_the_value(prefix, terms.head)
@@ -320,21 +321,6 @@ pub fn separator(left: [u8], right: [u8]) -> List<u8> fails OutOfOrder {
   }
 
   shortest
-}
-
-// Bytes that end within the part that two keys have in common compare the same way with both.
-proof fn short_bytes_divide_nothing(left: [u8], right: [u8], common: Int, other: [u8]) {
-  require 0 <= common <= min(left.size, right.size), left[..common] == right[..common]
-
-  claim if other.size <= common and left < other { right < other }
-
-  if other.size <= common {
-    prove left[..other.size] == right[..other.size]
-    if left[..other.size] != other {
-      less_before(left, other, other.size)
-      less_before(right, other, other.size)
-    }
-  }
 }
 
 fn magnitude(n: Int) -> u64 { u64(i128(n).abs()) }

@@ -2,8 +2,8 @@
 
 part of fractionkey
 
-// The engine reads every entry that's at least `start` and less than `end`. The start is never
-// above the end.
+// The engine reads every entry that's at least `start` and less than `end`. No call here returns
+// one whose start is above its end. A caller can build one that way, and it finds nothing.
 pub data Scan { start: List<u8>, end: List<u8> }
 
 // Without this, other packages couldn't print one, since it holds lists.

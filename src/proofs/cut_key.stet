@@ -1,4 +1,4 @@
-part of interval
+part of cut_key
 
 // Values that have the same first terms are in the order of their tails, or in the opposite order
 // if the next term is inverted.
