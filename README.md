@@ -38,7 +38,7 @@ An *entry* is a key with any bytes after it, such as a row number, or with none.
 | `encode(fraction)`, `encode_ints(n, d)` | Makes a key. The fraction needn't be in lowest terms |
 | `append`, `append_ints` | The same, onto the end of your own buffer |
 | `decode(key)`, `decode_ints(key)` | Returns the value in lowest terms. Anything that the encoder wouldn't write fails with `BadKey`, including stray bytes after a key, and `decode_ints` fails with `TooLarge` if a part doesn't fit |
-| `key_size(bytes)` | Checks the key at the start of `bytes`, and says where it ends. No key is a prefix of another, so you can put more columns after one |
+| `key_size(bytes)` | Checks the key at the start of `bytes`, and says where it ends. No key is a prefix of another, so you can put other bytes after one |
 | `bounds(prefix)` | Returns the interval of values whose entries can start with these bytes, which is just one value if they start with a whole key. It's wider if over 4,096 bits of one term are missing, a limit that `max_missing_bits` can raise as far as 2^24 |
 | `separator(left, right)` | Returns the shortest bytes `s` with `left < s <= right` |
 

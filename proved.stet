@@ -14,7 +14,7 @@ pub proof fn keys_sort_by_value(a: Fraction, b: Fraction) {
   claim (encode(a) < encode(b)) == (a.compare(b) < 0)
   claim (encode(a) == encode(b)) == (a.compare(b) == 0)
 
-  // No key is a prefix of another, so it can have more columns after it.
+  // No key is a prefix of another, so it can have other bytes after it.
   claim if encode(b).starts_with(encode(a)) { a.compare(b) == 0 }
 
   (x, y) = (a.value(), b.value())
@@ -113,9 +113,9 @@ pub proof fn searches_find_their_page(left: Fraction, right: Fraction, sought: F
   keys_sort_by_value(right, sought)
 }
 
-// Whatever columns follow the keys of two different values, the entries sort by value, and have the
+// Whatever bytes follow the keys of two different values, the entries sort by value, and have the
 // same separator as the keys alone.
-pub proof fn columns_only_break_ties(
+pub proof fn bytes_after_keys_only_break_ties(
   left: Fraction,
   right: Fraction,
   left_entry: [u8],

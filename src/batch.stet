@@ -8,16 +8,16 @@ import ./spec/terms as series {
 
 part proofs/batch
 
-// With this limit, two products of an entry and a limb fit in an i128, along with a carry.
-pub type Entry = u64 where it < 1 << 62
+// With this limit, two products of a coefficient and a limb fit in an i128, along with a carry.
+pub type Coefficient = u64 where it < 1 << 62
 
 // The run's terms, followed by those of a / b, make (p * a + last_p * b) / (q * a + last_q * b).
 // So p / q is the value of the run alone, and last_p / last_q is its value without its final term.
 pub type Batch {
-  pub readonly p: Entry,
-  pub readonly q: Entry,
-  pub readonly last_p: Entry,
-  pub readonly last_q: Entry,
+  pub readonly p: Coefficient,
+  pub readonly q: Coefficient,
+  pub readonly last_p: Coefficient,
+  pub readonly last_q: Coefficient,
   pub readonly terms: ProofOnly<List<Int>>,
 }
   claim are_positive(@terms)
@@ -55,9 +55,9 @@ pub inline fn Batch.extended(self, term: u64) -> Batch? {
     series.prepending_grows(@terms + [term], ratio(1, 0))
   }
 
-  small = try Entry.of(term)
-  p = try Entry.of(i128(@p) * small + @last_p)
-  q = try Entry.of(i128(@q) * small + @last_q)
+  small = try Coefficient.of(term)
+  p = try Coefficient.of(i128(@p) * small + @last_p)
+  q = try Coefficient.of(i128(@q) * small + @last_q)
   Batch { p, q, last_p: @p, last_q: @q, terms: proof_only(@terms + [small]) }
 }
 

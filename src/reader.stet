@@ -107,7 +107,7 @@ const short_terms: ShortTerms = ShortTerms.new()
 
 data ShortTerm { term: u8, size: u8 }
 
-// Whether an entry is unused, or has the term whose code starts the bits of its index.
+// Whether a slot is unused, or has the term whose code starts the bits of its index.
 spec fn ShortTerm.is_right_at(self, index: Size) -> Bool {
   @size >= 64
     or (@term >= 1
@@ -115,11 +115,11 @@ spec fn ShortTerm.is_right_at(self, index: Size) -> Bool {
       and format.code(@term) == strings.low_bits(u64(index) >> (lookup_bits - @size), @size))
 }
 
-type ShortTerms { entries: List<ShortTerm> } where entries.size == 1 << lookup_bits
-  claim every index in 0..@entries.size { @entries[index].is_right_at(index) }
+type ShortTerms { slots: List<ShortTerm> } where slots.size == 1 << lookup_bits
+  claim every index in 0..@slots.size { @slots[index].is_right_at(index) }
 
 fn ShortTerms.new() -> ShortTerms {
-  ShortTerms { entries: List.filled_by(1 << lookup_bits, index => short_term_at(index)) }
+  ShortTerms { slots: List.filled_by(1 << lookup_bits, index => short_term_at(index)) }
 }
 
 fn short_term_at(index: Size) -> ShortTerm {
@@ -235,7 +235,7 @@ pub inline fn Reader.next(edit self) -> Item fails BadKey {
   claim if succeeds { @has_read(result, old @head) } else { fits_no_key(@bytes) }
   claim if succeeds and result is :word(_) | :long(_) { @bits_left() < (old self).bits_left() }
 
-  short = short_terms.entries[Int((@window ^ @inversion) >> (64 - lookup_bits))]
+  short = short_terms.slots[Int((@window ^ @inversion) >> (64 - lookup_bits))]
   if short.size > @window_size { return @next_from_bytes() }
   proof short_term_is_next(short_terms, self, short)
   @window = @window <<% short.size

@@ -25,9 +25,9 @@ fn index_with_ties() {
   }
 }
 
-// These calls take well under a second in all. If each read or copied the columns, that would come
-// to 6.4 TB.
-fn skip_long_columns() {
+// These calls take well under a second in all. If each read or copied what follows the key, that
+// would come to 6.4 TB.
+fn skip_what_follows() {
   entry = long_entry(Column {})
   value = Fraction.from_ints(22, 7)
   start = Clock.monotonic()
@@ -42,5 +42,5 @@ fn skip_long_columns() {
 
 fn main() {
   index_with_ties()
-  skip_long_columns()
+  skip_what_follows()
 }

@@ -37,11 +37,11 @@ test "a million bytes after a key don't change its bounds" {
   expect "{bounds(hex("c0") + List.filled(1_000_000, u8(0xff)))}" == "[1, 1]"
 }
 
-test "every cut of an entry has its key's bounds" (seed: Int, columns: List<u8>, limit: Size) {
+test "every cut of an entry has its key's bounds" (seed: Int, after: List<u8>, limit: Size) {
   var rng = random.new(seed)
   value = samples.fraction(edit rng, 12)
   key = encode(value)
-  entry = key + columns
+  entry = key + after
   for size in 0..=entry.size {
     interval = bounds(entry[..size], max_missing_bits: limit)
     expect interval.contains(value)
@@ -49,18 +49,18 @@ test "every cut of an entry has its key's bounds" (seed: Int, columns: List<u8>,
   }
 }
 
-test "a noncanonical key with columns after it is rejected, worked by hand" {
+test "a noncanonical key with bytes after it is rejected, worked by hand" {
   expect bounds(hex("e09f0006")) fails BadKey.bad_padding
   expect bounds(hex("7c0006")) fails BadKey.negative_zero
   expect bounds(hex("be0006")) fails BadKey.last_term_is_one
   expect bounds(hex("ff55")) fails BadKey.no_terms
 }
 
-test "a last term of 1 is rejected whatever follows the key" (seed: Int, columns: List<u8>) {
+test "a last term of 1 is rejected whatever follows the key" (seed: Int, after: List<u8>) {
   var rng = random.new(seed)
   terms = samples.terms(edit rng, 40) + [Nat.from_u64(1)]
   key = plain.key_of_terms(each(false, true), terms)
-  expect bounds(key + columns) fails BadKey.last_term_is_one
+  expect bounds(key + after) fails BadKey.last_term_is_one
 }
 
 // `bounds` has to find the same key as `key_size`, or the same fault unless that's only a cut.
@@ -79,8 +79,8 @@ fn expect_same_verdict(bytes: [u8]) {
 }
 
 test "bounds refuses any two bytes just as key_size does, whatever follows them" {
-  columns = hex(each("", "0006", "ffff"))
-  for n in 0..1 << 16 { expect_same_verdict(concat([u16(n).be_bytes(), columns])) }
+  after = hex(each("", "0006", "ffff"))
+  for n in 0..1 << 16 { expect_same_verdict(concat([u16(n).be_bytes(), after])) }
 }
 
 test "bounds refuses a damaged entry just as key_size does" (seed: Int) {

@@ -27,7 +27,7 @@ test "a separator's bounds contain the right value, and not the left" (seed: Int
   }
 }
 
-test "rows with the same value are divided by their other columns" {
+test "rows with the same value are divided by the bytes after their keys" {
   key = encode_ints(22, 7)
   divider = separator(key + [0, 4, 9], encode_ints(44, 14) + [0, 6, 9])
   expect key == [0xe0, 0x9e] and divider == key + [0, 6]

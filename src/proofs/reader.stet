@@ -294,7 +294,7 @@ proof fn code_splits(bits: u64, header_size: Int, count: Int) {
 }
 
 proof fn short_entry_is_a_code(table: ShortTerms, word: u64, short: ShortTerm) {
-  require short == table.entries[Int(word >> (64 - lookup_bits))], short.size < 64
+  require short == table.slots[Int(word >> (64 - lookup_bits))], short.size < 64
 
   claim short.term >= 1 and short.size > 0
   claim format.code(short.term) == word_bits(word)[..short.size]
@@ -316,7 +316,7 @@ proof fn top_bits_are_low_bits(word: u64, size: Int) {
 
 proof fn short_term_is_next(table: ShortTerms, reader: Reader, short: ShortTerm) {
   require reader.is_at_term(), short.size <= reader.window_size
-  require short == table.entries[Int((reader.window ^ reader.inversion) >> (64 - lookup_bits))]
+  require short == table.slots[Int((reader.window ^ reader.inversion) >> (64 - lookup_bits))]
 
   claim short.term >= 1
     and short.size > 0
