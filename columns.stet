@@ -69,9 +69,7 @@ pub fn Column.append_ints(self, edit out: List<u8>, numerator: Int, denominator:
   claim terminates
   claim fails == (denominator == 0)
   claim if denominator == 0 { out == old out }
-  claim if denominator != 0 {
-    out == old out + @key(fraction.signed_value(numerator, denominator))
-  }
+  claim if denominator != 0 { out == old out + @key(signed_value(numerator, denominator)) }
 
   start = out.size
   append_ints(edit out, numerator, denominator)
@@ -144,9 +142,7 @@ pub fn Column.read_ints(self, bytes: [u8]) -> ((Int, Int)?, Size) fails BadKey |
   }
 
   claim every value: Value {
-    fits =
-      Int.min_value() <= value.numerator <= Int.max_value() and value.denominator <= Int.max_value()
-    if bytes.starts_with(@key(value)) and fits {
+    if bytes.starts_with(@key(value)) and value.fits_in_ints() {
       succeeds
         and result.0 is some((numerator, denominator))
         and value.reduces_to(numerator, denominator)

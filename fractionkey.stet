@@ -28,7 +28,7 @@ must only panic explicitly
 import ./src/cut_key
 import ./src/euclid
 import ./src/format { is_key }
-import ./src/fraction
+import ./src/fraction { signed_value }
 import ./src/interval
 import ./src/reader { Reader }
 import ./src/recurrence { Expansion }
@@ -98,8 +98,9 @@ pub fn encode_ints(numerator: Int, denominator: Int) -> List<u8> fails ZeroDenom
   claim never panics
   claim terminates
   claim fails == (denominator == 0)
-  claim if denominator > 0 { succeeds and result == format.key(numerator, denominator) }
-  claim if denominator < 0 { succeeds and result == format.key(-numerator, -denominator) }
+  claim if denominator != 0 {
+    succeeds and result == signed_value(numerator, denominator).key()
+  }
 
   var key = List<u8>()
   append_ints(edit key, numerator, denominator)
@@ -112,14 +113,11 @@ pub fn append_ints(edit out: List<u8>, numerator: Int, denominator: Int) fails Z
   claim terminates
   claim fails == (denominator == 0)
   claim if denominator == 0 { out == old out }
-  claim if denominator > 0 { out == old out + format.key(numerator, denominator) }
-  claim if denominator < 0 { out == old out + format.key(-numerator, -denominator) }
+  claim if denominator != 0 { out == old out + signed_value(numerator, denominator).key() }
 
   if denominator == 0 { fail ZeroDenominator {} }
-  proof heads.every_value_has_a_head(
-    if denominator < 0 { -numerator } else { numerator },
-    denominator.abs(),
-  )
+  spec value = signed_value(numerator, denominator)
+  proof heads.every_value_has_a_head(value.numerator, value.denominator)
   is_negative = numerator != 0 and (numerator < 0) != (denominator < 0)
   euclid.write_word_key(edit out, is_negative, magnitude(numerator), magnitude(denominator))
 }
@@ -154,9 +152,9 @@ pub fn decode_ints(key: [u8]) -> (Int, Int) fails BadKey | TooLarge {
   claim (fails BadKey) == not is_key(key)
   claim if succeeds { result.1 > 0 and format.key(result.0, result.1) == key }
   claim every value: Value {
-    fits =
-      Int.min_value() <= value.numerator <= Int.max_value() and value.denominator <= Int.max_value()
-    if value.key() == key and fits { succeeds and value.reduces_to(result.0, result.1) }
+    if value.key() == key and value.fits_in_ints() {
+      succeeds and value.reduces_to(result.0, result.1)
+    }
   }
 
   proof values.failures_rule_out_values(key)

@@ -24,6 +24,11 @@ pub spec fn Value.reduces_to(self, numerator: Int, denominator: Int) -> Bool {
     and numerator.abs() <= @numerator.abs()
 }
 
+// Whether both parts fit in Ints, as they're written.
+pub spec fn Value.fits_in_ints(self) -> Bool {
+  Int.min_value() <= @numerator <= Int.max_value() and @denominator <= Int.max_value()
+}
+
 pub spec fn is_key(bytes: [u8]) -> Bool {
   any value: Value { value.key() == bytes }
 }
