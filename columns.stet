@@ -105,18 +105,10 @@ pub fn Column.read(self, bytes: [u8]) -> (Fraction?, Size) fails BadKey {
     }
   }
 
-  spec ascending = oriented(@is_descending(), bytes)
-  proof {
-    keys_have_ascending_forms(self, bytes)
-    values.failures_rule_out_values(ascending)
-  }
-
+  proof keys_have_ascending_forms(self, bytes)
   if @starts_with_null(bytes) { return (none, 1) }
-  var terms = Reader.open(bytes, @is_descending()) else fail BadKey.truncated
-  expansion = Expansion.read(edit terms)
-  if not expansion.is_complete { fail BadKey.truncated }
-  proof values.key_settles_the_value(ascending, terms.head)
-  (expansion.value(), terms.bytes_read())
+  (expansion, size) = expansion_of(bytes, @is_descending())
+  (expansion.value(), size)
 }
 
 // Like `read`, but returns a numerator and a denominator as `decode_ints` does, and doesn't
@@ -150,24 +142,11 @@ pub fn Column.read_ints(self, bytes: [u8]) -> ((Int, Int)?, Size) fails BadKey |
     }
   }
 
-  spec ascending = oriented(@is_descending(), bytes)
-  proof {
-    keys_have_ascending_forms(self, bytes)
-    values.failures_rule_out_values(ascending)
-  }
-
+  proof keys_have_ascending_forms(self, bytes)
   if @starts_with_null(bytes) { return (none, 1) }
-  var terms = Reader.open(bytes, @is_descending()) else fail BadKey.truncated
-  words = recurrence.read_words(edit terms)
-  proof if words is none {
-    values.long_heads_have_long_values(ascending, terms.head)
-  } else {
-    values.key_settles_the_value(ascending, terms.head)
-  }
-
-  // A key that's too large was only read in part, and a fault in the rest comes first.
-  size = if words is none { checked_size(bytes, @is_descending()) } else { terms.bytes_read() }
-  (signed_ints(terms.is_negative, words), size)
+  (parts, size) = ints_of(bytes, @is_descending())
+  if parts is none { fail TooLarge {} }
+  (parts, size)
 }
 
 // Like `fractionkey.bounds`, for bytes that start at this column and are cut anywhere. A value's

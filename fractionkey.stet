@@ -134,13 +134,39 @@ pub fn decode(key: [u8]) -> Fraction fails BadKey {
     }
   }
 
-  proof values.failures_rule_out_values(key)
-  var terms = Reader.open(key) else fail BadKey.truncated
+  (expansion, size) = expansion_of(key, is_descending: false)
+
+  // Working out the value takes quadratic time, so stray bytes are refused before that.
+  if size < key.size { fail BadKey.trailing_bytes }
+  expansion.value()
+}
+
+// Checks the key that `stored` starts with, and returns its terms and its size, in linear time.
+inline fn expansion_of(stored: [u8], is_descending: Bool) -> (Expansion, Size) fails BadKey {
+  spec bytes = oriented(is_descending, stored)
+
+  claim if succeeds {
+    head = result.0.head
+    head.is_whole()
+      and head.denominator() > 0
+      and result.1 <= bytes.size
+      and bytes[..result.1] == format.key(head.numerator(), head.denominator())
+  }
+
+  claim every value: Value {
+    if bytes.starts_with(value.key()) {
+      succeeds
+        and value.reduces_to(result.0.head.numerator(), result.0.head.denominator())
+        and result.1 == value.key().size
+    }
+  }
+
+  proof values.failures_rule_out_values(bytes)
+  var terms = Reader.open(stored, is_descending) else fail BadKey.truncated
   expansion = Expansion.read(edit terms)
   if not expansion.is_complete { fail BadKey.truncated }
-  proof values.key_settles_the_value(key, terms.head)
-  if terms.bytes_read() < key.size { fail BadKey.trailing_bytes }
-  expansion.value()
+  proof values.key_settles_the_value(bytes, terms.head)
+  (expansion, terms.bytes_read())
 }
 
 // Returns a key's numerator and denominator in lowest terms, with the sign on the numerator. It
@@ -157,26 +183,51 @@ pub fn decode_ints(key: [u8]) -> (Int, Int) fails BadKey | TooLarge {
     }
   }
 
-  proof values.failures_rule_out_values(key)
-  var terms = Reader.open(key) else fail BadKey.truncated
-  words = recurrence.read_words(edit terms)
-  proof if words is none {
-    values.long_heads_have_long_values(key, terms.head)
-  } else {
-    values.key_settles_the_value(key, terms.head)
-  }
+  (parts, size) = ints_of(key, is_descending: false)
 
-  size = if words is none { key_size(key) } else { terms.bytes_read() }
+  // Only a valid key is too large, so stray bytes are refused first.
   if size < key.size { fail BadKey.trailing_bytes }
-
-  signed_ints(terms.is_negative, words)
+  parts else fail TooLarge {}
 }
 
-inline fn signed_ints(is_negative: Bool, words: (u64, u64)?) -> (Int, Int) fails TooLarge {
-  (above, below) = words else fail TooLarge {}
-  numerator = Int.of(if is_negative { -i128(above) } else { i128(above) }) else fail TooLarge {}
-  denominator = Int.of(below) else fail TooLarge {}
-  (numerator, denominator)
+// Checks the key that `stored` starts with, and returns its numerator and denominator, or none if
+// one doesn't fit. With them comes the key's size.
+inline fn ints_of(stored: [u8], is_descending: Bool) -> ((Int, Int)?, Size) fails BadKey {
+  spec bytes = oriented(is_descending, stored)
+
+  claim if succeeds { result.1 <= bytes.size and is_key(bytes[..result.1]) }
+  claim if succeeds and result.0 is some((numerator, denominator)) {
+    denominator > 0 and bytes[..result.1] == format.key(numerator, denominator)
+  }
+
+  claim every value: Value {
+    if bytes.starts_with(value.key()) { succeeds and result.1 == value.key().size }
+  }
+
+  claim every value: Value {
+    if bytes.starts_with(value.key()) and value.fits_in_ints() {
+      succeeds
+        and result.0 is some((numerator, denominator))
+        and value.reduces_to(numerator, denominator)
+    }
+  }
+
+  proof values.failures_rule_out_values(bytes)
+  var terms = Reader.open(stored, is_descending) else fail BadKey.truncated
+  (above, below) = recurrence.read_words(edit terms) else {
+    // A key that's too large was only read in part. It's read again for its size, and because a
+    // fault in the rest comes first.
+    proof values.long_heads_have_long_values(bytes, terms.head)
+    return (none, checked_size(stored, is_descending))
+  }
+
+  proof values.key_settles_the_value(bytes, terms.head)
+  (signed_ints(terms.is_negative, above, below), terms.bytes_read())
+}
+
+inline fn signed_ints(is_negative: Bool, above: u64, below: u64) -> (Int, Int)? {
+  numerator = try Int.of(if is_negative { -i128(above) } else { i128(above) })
+  (numerator, try Int.of(below))
 }
 
 // Checks the key that `bytes` starts with, and returns its size, so that you can find what follows

@@ -198,7 +198,7 @@ spec fn Reader.has_read(self, item: Item, earlier: Head) -> Bool {
 }
 
 // Reads the sign, or returns none if there are no bytes.
-pub inline fn Reader.open(stored: [u8], is_descending: Bool = false) -> Reader? {
+pub inline fn Reader.open(stored: [u8], is_descending: Bool) -> Reader? {
   spec bytes = oriented(is_descending, stored)
 
   claim (result is none) == (stored.size == 0)
