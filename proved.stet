@@ -9,6 +9,8 @@ import ./src/format
 import ./src/spec/head as heads
 import ./src/spec/order
 
+part src/model_engine, src/proofs/laws
+
 // Comparing two keys as bytes gives the order of their values, and equal values have one key.
 pub proof fn keys_sort_by_value(a: Fraction, b: Fraction) {
   claim (encode(a) < encode(b)) == (a.compare(b) < 0)
@@ -137,13 +139,6 @@ pub proof fn bytes_after_keys_only_break_ties(
   less_past(left_entry, right_entry, common)
   separator_ends_at_the_difference(low, high, common)
   separator_ends_at_the_difference(left_entry, right_entry, common)
-}
-
-proof fn separator_ends_at_the_difference(left: [u8], right: [u8], common: Size) {
-  require common < min(left.size, right.size), left[..common] == right[..common]
-  require left[common] < right[common]
-
-  claim separator(left, right) == right[..common + 1]
 }
 
 // The first bytes below 0x08 and above 0xf7 are free for nulls and for the ends of a range.
@@ -372,121 +367,21 @@ pub proof fn positions_only_divide_a_scan(query: Scan, position: [u8], entry: [u
   claim not (is_after and is_before)
 }
 
-// The entries are in order, and no two are the same.
-spec fn is_index(entries: [List<u8>]) -> Bool {
-  every i in 0..entries.size {
-    every j in 0..i { entries[j].less(entries[i]) }
-  }
-}
-
-spec fn found_in(index: [List<u8>], scan: Scan) -> [List<u8>] {
-  index.filter(entry => scan.finds(entry))
-}
-
-// Does what an engine would.
-fn read(index: [List<u8>], scan: Scan) -> List<List<u8>> {
-  claim result == found_in(index, scan)
-
-  index.filter(entry => is_in(scan, entry))
-}
-
 // Batches of any sizes, each resumed from the last entry read, give the query's entries once and in
-// order, until the sizes or the entries run out. The engine may resume the query's own scan, or the
-// one that it resumed last time.
-pub fn read_forwards(
+// order, from either end, until the sizes or the entries run out. The engine may resume the query's
+// own scan, or the one that it resumed last time. `is_index` means that the entries are in order,
+// and all differ.
+pub proof fn batches_give_each_entry_once(
   index: [List<u8>],
   query: Scan,
   sizes: [Size],
   keeps_the_scan: Bool,
-) -> List<List<u8>> {
-  proved require is_index(index)
-
-  spec all = found_in(index, query)
-
-  claim result == all[..min(sizes.sum(), all.size)]
-
-  var scan = query, seen = List<List<u8>>()
-  for size in sizes {
-    invariant found_in(index, scan) == all[seen.size..]
-
-    left = read(index, scan)
-    batch = left.first_items(size)
-    position = batch.last() else continue
-    seen.extend(batch)
-    from = if keeps_the_scan { scan } else { query }
-    rest = from.after(position)
-    proof {
-      found_entries_are_in_order(index, from)
-      at = if keeps_the_scan { batch.size - 1 } else { seen.size - 1 }
-      narrowing_keeps_a_run(index, from, rest, at + 1, found_in(index, from).size)
-    }
-
-    scan = rest
-  }
-
-  seen
-}
-
-// The same from the far end. Each batch is put before those that were read earlier.
-pub fn read_backwards(
-  index: [List<u8>],
-  query: Scan,
-  sizes: [Size],
-  keeps_the_scan: Bool,
-) -> List<List<u8>> {
-  proved require is_index(index)
-
-  spec all = found_in(index, query)
-
-  claim result == all[max(all.size - sizes.sum(), 0)..]
-
-  var scan = query, seen = List<List<u8>>()
-  for size in sizes {
-    invariant found_in(index, scan) == all[..all.size - seen.size]
-
-    left = read(index, scan)
-    batch = left.last_items(size)
-    position = batch.first() else continue
-    seen = batch + seen
-    from = if keeps_the_scan { scan } else { query }
-    rest = from.before(position)
-    proof {
-      found_entries_are_in_order(index, from)
-      narrowing_keeps_a_run(index, from, rest, 0, left.size - batch.size)
-    }
-
-    scan = rest
-  }
-
-  seen
-}
-
-proof fn found_entries_are_in_order(index: [List<u8>], scan: Scan) {
+) {
   require is_index(index)
 
-  claim is_index(found_in(index, scan))
-  decreases index.size
+  spec all = index.filter(entry => is_in(query, entry))
+  spec count = min(sizes.sum(), all.size)
 
-  if index.size > 0 { found_entries_are_in_order(index[..index.size - 1], scan) }
-}
-
-proof fn narrowing_keeps_a_run(index: [List<u8>], wide: Scan, narrow: Scan, first: Int, end: Int) {
-  spec all = found_in(index, wide)
-
-  require 0 <= first <= end <= all.size
-  require every entry: [u8] {
-    if narrow.finds(entry) { wide.finds(entry) }
-  }
-
-  require every i in 0..all.size { narrow.finds(all[i]) == (first <= i < end) }
-
-  claim found_in(index, narrow) == all[first..end]
-
-  decreases index.size
-
-  if index.size > 0 {
-    front = index[..index.size - 1]
-    size = found_in(front, wide).size
-    narrowing_keeps_a_run(front, wide, narrow, min(first, size), min(end, size))
-  }
+  claim read_forwards(index, query, sizes, keeps_the_scan) == all[..count]
+  claim read_backwards(index, query, sizes, keeps_the_scan) == all[all.size - count..]
 }
