@@ -1,5 +1,8 @@
-// The rules in NOTES.md, stated only in terms of the calls that a user makes. A mistake in
-// src/format.stet could leave each function's own claims true, but not these.
+// The rules in NOTES.md, in their order there, stated only in terms of the calls that a user makes.
+// A mistake in src/format.stet could leave each function's own claims true, but not these.
+//
+// Each `pub proof fn` is a law: its `claim` lines hold for all arguments that meet its `require`
+// lines. Anything after the claims only guides the prover, so you can skip it.
 
 import ./fractionkey {
   Bounds, Column, Fraction, Scan, bounds, decode, decode_ints, encode, encode_ints, key_size,
@@ -10,6 +13,25 @@ import ./src/spec/head as heads
 import ./src/spec/order
 
 part src/model_engine, src/proofs/laws
+
+// --- Two helpers that the laws are written with.
+
+// The key that a column writes for a value, or for null if the value is none.
+fn key_in(column: Column, value: Fraction?) -> List<u8> {
+  var key = List<u8>()
+  if value is some(fraction) {
+    column.append(edit key, fraction)
+  } else {
+    column.append_null(edit key)
+  }
+
+  key
+}
+
+// Whether an engine reads this entry when it runs the scan.
+fn is_in(scan: Scan, entry: [u8]) -> Bool { scan.start <= entry and entry < scan.end }
+
+// --- Rules 1 and 2: order, and one key.
 
 // Comparing two keys as bytes gives the order of their values, and equal values have one key.
 pub proof fn keys_sort_by_value(a: Fraction, b: Fraction) {
@@ -33,25 +55,37 @@ pub proof fn keys_sort_by_value(a: Fraction, b: Fraction) {
   }
 }
 
+// Whatever bytes follow the keys of two different values, the entries sort by value, and have the
+// same separator as the keys alone.
+pub proof fn bytes_after_keys_only_break_ties(
+  left: Fraction,
+  right: Fraction,
+  left_entry: [u8],
+  right_entry: [u8],
+) {
+  require left.compare(right) < 0
+  require left_entry.starts_with(encode(left)), right_entry.starts_with(encode(right))
+
+  claim left_entry < right_entry
+  claim separator(left_entry, right_entry) == separator(encode(left), encode(right))
+
+  keys_sort_by_value(left, right)
+
+  // Neither key is a prefix of the other, so the entries first differ inside both.
+  (low, high) = (encode(left), encode(right))
+  common = low.common_prefix(high).size
+  less_past(low, high, common)
+  prove common < min(low.size, high.size) and low[common] < high[common]
+  less_past(left_entry, right_entry, common)
+  separator_ends_at_the_difference(low, high, common)
+  separator_ends_at_the_difference(left_entry, right_entry, common)
+}
+
 // Ints have the same key as their Fraction, whatever their signs, so each rule holds for them too.
 pub proof fn ints_have_the_same_key(numerator: Int, denominator: Int) {
   require denominator != 0
 
   claim encode_ints(numerator, denominator) == encode(Fraction.from_ints(numerator, denominator))
-}
-
-// A key decodes to exactly its value, and no other way of writing that has a smaller denominator.
-pub proof fn keys_decode_exactly(value: Fraction) {
-  claim decode(encode(value)).compare(value) == 0
-  claim decode(encode(value)).denominator.compare(value.denominator) <= 0
-}
-
-pub proof fn ints_decode_exactly(numerator: Int, denominator: Int) {
-  require denominator > 0
-
-  spec parts = decode_ints(encode_ints(numerator, denominator))
-
-  claim parts.0 * denominator == numerator * parts.1 and 0 < parts.1 <= denominator
 }
 
 // The only bytes that are accepted for a value are those that the encoder writes.
@@ -60,6 +94,25 @@ pub proof fn other_spellings_are_rejected(bytes: [u8]) {
   claim if decode_ints(bytes) returns (n, d) { encode_ints(n, d) == bytes }
   claim if key_size(bytes) returns size { decode(bytes[..size]) succeeds }
 }
+
+// --- Rule 3: exact decoding.
+
+// A key decodes to exactly its value, and no other way of writing that has a smaller denominator.
+pub proof fn keys_decode_exactly(value: Fraction) {
+  claim decode(encode(value)).compare(value) == 0
+  claim decode(encode(value)).denominator.compare(value.denominator) <= 0
+}
+
+// So does the key of two Ints, when it's decoded as Ints.
+pub proof fn ints_decode_exactly(numerator: Int, denominator: Int) {
+  require denominator > 0
+
+  spec parts = decode_ints(encode_ints(numerator, denominator))
+
+  claim parts.0 * denominator == numerator * parts.1 and 0 < parts.1 <= denominator
+}
+
+// --- Rule 4: bounds.
 
 // Wherever an entry is cut, in its key or after it, and whatever the limit is, its bounds contain
 // the key's value.
@@ -100,6 +153,9 @@ pub proof fn separators_have_bounds(
   claim bounds(separator(left_entry, right_entry), max_missing_bits).contains(right)
 }
 
+// --- Rule 5: separators. The claims on `separator` itself say this for any bytes, and so for
+// columns.
+
 // A search for a value at or below one page's last goes left, and one for a value at or above the
 // next page's first goes right.
 pub proof fn searches_find_their_page(left: Fraction, right: Fraction, sought: Fraction) {
@@ -115,63 +171,10 @@ pub proof fn searches_find_their_page(left: Fraction, right: Fraction, sought: F
   keys_sort_by_value(right, sought)
 }
 
-// Whatever bytes follow the keys of two different values, the entries sort by value, and have the
-// same separator as the keys alone.
-pub proof fn bytes_after_keys_only_break_ties(
-  left: Fraction,
-  right: Fraction,
-  left_entry: [u8],
-  right_entry: [u8],
-) {
-  require left.compare(right) < 0
-  require left_entry.starts_with(encode(left)), right_entry.starts_with(encode(right))
+// --- Rule 6, on damaged bytes, has no law here. Each reader claims that it never panics, and
+// README.md says how its memory is tested.
 
-  claim left_entry < right_entry
-  claim separator(left_entry, right_entry) == separator(encode(left), encode(right))
-
-  keys_sort_by_value(left, right)
-
-  // Neither key is a prefix of the other, so the entries first differ inside both.
-  (low, high) = (encode(left), encode(right))
-  common = low.common_prefix(high).size
-  less_past(low, high, common)
-  prove common < min(low.size, high.size) and low[common] < high[common]
-  less_past(left_entry, right_entry, common)
-  separator_ends_at_the_difference(low, high, common)
-  separator_ends_at_the_difference(left_entry, right_entry, common)
-}
-
-// The first bytes below 0x08 and above 0xf7 are free for nulls and for the ends of a range.
-pub proof fn outer_bytes_are_free(value: Fraction) {
-  claim encode(value).size > 0 and 0x08 <= encode(value)[0] <= 0xf7
-
-  heads.outer_bytes_are_free(value.value().numerator, value.value().denominator)
-}
-
-// Columns. In these, a value of none is null.
-
-fn key_in(column: Column, value: Fraction?) -> List<u8> {
-  var key = List<u8>()
-  if value is some(fraction) {
-    column.append(edit key, fraction)
-  } else {
-    column.append_null(edit key)
-  }
-
-  key
-}
-
-// An ascending key is the one that `encode` makes, and a descending one has every bit inverted.
-pub proof fn columns_have_their_bytes(column: Column, value: Fraction) {
-  spec (key, plain) = (key_in(column, value), encode(value))
-
-  claim key.size == plain.size
-  claim every i in 0..key.size {
-    key[i] == if column.direction == :ascending { plain[i] } else { ~plain[i] }
-  }
-
-  claim key_in(column, none) == if column.nulls == :first { [0x01] } else { [0xfe] }
-}
+// --- Rule 7: columns.
 
 // Whatever follows their keys, entries with the same leading bytes are in the column's order, and
 // equal values have one key.
@@ -271,6 +274,8 @@ pub proof fn column_separators_have_bounds(
   claim column.bounds(rest, max_missing_bits).contains(right)
 }
 
+// --- Rule 8: scans.
+
 // Of the entries that have its leading bytes, a scan finds just those that it asked for.
 pub proof fn scans_find_what_was_asked(
   column: Column,
@@ -283,9 +288,8 @@ pub proof fn scans_find_what_was_asked(
 
   spec (scan, nulls) = (column.scan(leading, interval), column.scan_nulls(leading))
 
-  claim (scan.start <= entry and entry < scan.end)
-    == (value is some(fraction) and interval.contains(fraction))
-  claim (nulls.start <= entry and entry < nulls.end) == (value is none)
+  claim is_in(scan, entry) == (value is some(fraction) and interval.contains(fraction))
+  claim is_in(nulls, entry) == (value is none)
 
   // The column's first byte tells null from any value, so neither scan finds the other's entries.
   if value is some(fraction) {
@@ -310,14 +314,13 @@ pub proof fn scans_stay_in_their_place(
   spec (scan, nulls) = (column.scan(leading, interval), column.scan_nulls(leading))
 
   claim scan.start <= scan.end and nulls.start <= nulls.end
-  claim entry < scan.start or scan.end <= entry
-  claim entry < nulls.start or nulls.end <= entry
+  claim not is_in(scan, entry) and not is_in(nulls, entry)
 }
 
-fn is_in(scan: Scan, entry: [u8]) -> Bool { scan.start <= entry and entry < scan.end }
+// --- Rule 9: leading bytes.
 
-// The caller's rule for any two leading bytes: neither is a proper prefix of the other.
-spec fn keep_the_rule(a: [u8], b: [u8]) -> Bool {
+// The caller has to make this true of any two leading bytes.
+spec fn neither_is_a_proper_prefix(a: [u8], b: [u8]) -> Bool {
   a == b or not (a.starts_with(b) or b.starts_with(a))
 }
 
@@ -329,33 +332,33 @@ pub proof fn scans_find_only_their_own_rows(
   row_leading: [u8],
   entry: [u8],
 ) {
-  require entry.starts_with(row_leading), keep_the_rule(leading, row_leading)
+  require entry.starts_with(row_leading), neither_is_a_proper_prefix(leading, row_leading)
 
   claim if is_in(column.scan(leading, interval), entry) { row_leading == leading }
   claim if is_in(column.scan_nulls(leading), entry) { row_leading == leading }
 }
 
-// Each of the three ways that README.md gives keeps the rule, for any names.
-pub proof fn fixed_sizes_keep_the_rule(a: [u8], b: [u8]) {
+// Each of the three ways that README.md gives prevents prefixes, for any names.
+pub proof fn fixed_sizes_prevent_prefixes(a: [u8], b: [u8]) {
   require a.size == b.size
 
-  claim keep_the_rule(a, b)
+  claim neither_is_a_proper_prefix(a, b)
 }
 
-// The sizes may be written in any way that keeps the rule itself, and tells different sizes apart.
-pub proof fn sizes_first_keep_the_rule(a_size: [u8], a: [u8], b_size: [u8], b: [u8]) {
-  require keep_the_rule(a_size, b_size), a_size != b_size or a.size == b.size
+// The sizes may be written in any way that prevents prefixes, and tells different sizes apart.
+pub proof fn sizes_first_prevent_prefixes(a_size: [u8], a: [u8], b_size: [u8], b: [u8]) {
+  require neither_is_a_proper_prefix(a_size, b_size), a_size != b_size or a.size == b.size
 
-  claim keep_the_rule(a_size + a, b_size + b)
+  claim neither_is_a_proper_prefix(a_size + a, b_size + b)
 }
 
-pub proof fn end_markers_keep_the_rule(a: [u8], b: [u8], marker: u8) {
+pub proof fn end_markers_prevent_prefixes(a: [u8], b: [u8], marker: u8) {
   require not a.has(marker), not b.has(marker)
 
-  claim keep_the_rule(a + [marker], b + [marker])
+  claim neither_is_a_proper_prefix(a + [marker], b + [marker])
 }
 
-// Resuming a scan.
+// --- Rule 10: resuming.
 
 // Whatever position a client sends, it gets nothing from outside its query. And the only entry of
 // the query that it can reach in neither direction is the position itself.
@@ -369,8 +372,8 @@ pub proof fn positions_only_divide_a_scan(query: Scan, position: [u8], entry: [u
 
 // Batches of any sizes, each resumed from the last entry read, give the query's entries once and in
 // order, from either end, until the sizes or the entries run out. The engine may resume the query's
-// own scan, or the one that it resumed last time. `is_index` means that the entries are in order,
-// and all differ.
+// own scan, or the one that it resumed last time. It's the model in src/model_engine.stet, and
+// `is_index` means that the entries are in order, and all differ.
 pub proof fn batches_give_each_entry_once(
   index: [List<u8>],
   query: Scan,
@@ -384,4 +387,25 @@ pub proof fn batches_give_each_entry_once(
 
   claim read_forwards(index, query, sizes, keeps_the_scan) == all[..count]
   claim read_backwards(index, query, sizes, keeps_the_scan) == all[all.size - count..]
+}
+
+// --- What README.md says of a key's bytes.
+
+// The first bytes below 0x08 and above 0xf7 are free for nulls and for the ends of a range.
+pub proof fn outer_bytes_are_free(value: Fraction) {
+  claim encode(value).size > 0 and 0x08 <= encode(value)[0] <= 0xf7
+
+  heads.outer_bytes_are_free(value.value().numerator, value.value().denominator)
+}
+
+// An ascending key is the one that `encode` makes, and a descending one has every bit inverted.
+pub proof fn columns_have_their_bytes(column: Column, value: Fraction) {
+  spec (key, plain) = (key_in(column, value), encode(value))
+
+  claim key.size == plain.size
+  claim every i in 0..key.size {
+    key[i] == if column.direction == :ascending { plain[i] } else { ~plain[i] }
+  }
+
+  claim key_in(column, none) == if column.nulls == :first { [0x01] } else { [0xfe] }
 }

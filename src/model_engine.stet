@@ -1,5 +1,5 @@
-// A model of a storage engine that reads a scan in batches, for the last law in proved.stet. Users
-// don't call it.
+// A model of a storage engine that reads a scan in batches, for rule 10 in proved.stet. Users don't
+// call it.
 
 part of proved
 
