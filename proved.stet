@@ -153,8 +153,7 @@ pub proof fn separators_have_bounds(
   claim bounds(separator(left_entry, right_entry), max_missing_bits).contains(right)
 }
 
-// --- Rule 5: separators. The claims on `separator` itself say this for any bytes, and so for
-// columns.
+// --- Rule 5: separators. `separator` itself claims this of any bytes, and so of columns too.
 
 // A search for a value at or below one page's last goes left, and one for a value at or above the
 // next page's first goes right.
