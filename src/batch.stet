@@ -141,6 +141,7 @@ inline fn Batch.apply_inverse(self, edit a: [u64], edit b: [u64], is_negated: Bo
 
   var a_carry = 0, b_carry = 0
   for i in 0..a.size {
+    // Each limb is overwritten in place, but only after it has been read.
     invariant a[i..] == (old a)[i..] and b[i..] == (old b)[i..]
 
     a_part = i128(@last_q) * a[i] - i128(@last_p) * b[i]

@@ -150,10 +150,7 @@ proof fn equal_ratios_have_equal_terms(a: Int, b: Int, c: Int, d: Int) {
   claim term_bits(a, b) == term_bits(c, d)
   decreases b
 
-  if b > 0 {
-    compare_by_division(a, b, c, d)
-    equal_ratios_have_equal_terms(b, a % b, d, c % d)
-  }
+  if b > 0 { equal_ratios_have_equal_terms(b, a % b, d, c % d) }
 }
 
 proof fn compare_by_division(a: Int, b: Int, c: Int, d: Int) {

@@ -385,10 +385,7 @@ inline fn Reader.read_header(self, filler: u64) -> Header {
 
   first = @peek(0, filler)
   ones = (~first).leading_zeros()
-  proof {
-    leading_ones_are_unary(first)
-    strings.unary_has_ones(ones)
-  }
+  proof leading_ones_are_unary(first)
 
   if ones < header.max_unary_width { return :term(u8(ones + 1), ones) }
   if ones >= header.end_mark.size { return :end }

@@ -132,6 +132,7 @@ pub inline fn Writer.finish(edit self, edit out: List<u8>) {
 
   @put(edit out, header.end_mark.bits, header.end_mark.size)
   proof {
+    // All the key's bits have been put, so they only have to be packed.
     prove @written(out) == unpacked(@before) + @head.ended()
     strings.packing_after_bytes(@before, @head.ended())
     last_word(out, @pending, @pending_size)

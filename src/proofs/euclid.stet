@@ -60,6 +60,8 @@ proof fn removing_multiplies_error(terms: [Int], r: Ratio, guess: Ratio, unit: I
     series.next_convergent(front, term)
     limit = error * (convergent(front).above + convergent(front).below)
     off = removed(front, r).below - unit * removed(front, guess).below
+
+    // The last term multiplies the error that the earlier ones left.
     prove -(term * limit) <= term * off <= term * limit
   }
 }
@@ -76,13 +78,13 @@ proof fn margin_suffices(terms: [Int], dividend: u64, divisor: u64, r: Ratio, un
   if terms.size > 0 {
     rounds_are_short(terms, dividend, divisor)
     removing_multiplies_error(terms, r, ratio(dividend, divisor), unit, 2 * unit)
-
-    // The remainder and its divisor are off by at most 2 * weight units together, which is less
-    // than the margin.
     weight = convergent(terms).above
       + convergent(terms).below
       + previous(terms).above
       + previous(terms).below
+
+    // The remainder and its divisor are off by at most 2 * weight units together, which is less
+    // than the margin.
     prove unit * weight < unit * (1 << 32)
   }
 }
@@ -310,6 +312,4 @@ proof fn top_word_is_near(low: u64, high: u64, gap: Int) {
   spec step = 1 << (64 - gap)
 
   claim 0 <= low + high * (1 << 64) - step * ((high <<% gap) + spilled(low, gap)) < step
-
-  shifting_splits_a_word(high, gap)
 }

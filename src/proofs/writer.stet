@@ -55,7 +55,6 @@ proof fn long_header(is_inverted: Bool, excess: u64, run: Code) {
       + flipped(is_inverted, run.string())
       + flipped(is_inverted, low_bits(excess, run.size - 1))
 
-  header.marks_are_the_formats()
   strings.digits_of_word(excess)
 }
 

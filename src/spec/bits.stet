@@ -110,9 +110,6 @@ proof fn first_byte_keeps_bits(bits: [Bool]) {
   claim every i in 0..8 {
     has_bit(packed(bits)[0], 7 - i) == (i < bits.size and bits[i])
   }
-
-  byte = packed(bits)[0]
-  prove every i in 0..8 { has_bit(byte, 7 - i) == (i < bits.size and bits[i]) } by { cases i }
 }
 
 pub proof fn same_bits_are_same_bytes(bytes: [u8], prefix: [u8]) {

@@ -187,7 +187,6 @@ pub proof fn cut_bytes_hold_no_key(bytes: [u8], head: Head) {
       heads_are_unique(bytes, head, whole)
       key_has_its_heads(whole, count)
       fitting_bytes_agree(bytes, whole)
-      prove begins(rest, code_after(whole, count))
     }
   }
 }
