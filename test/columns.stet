@@ -4,7 +4,7 @@
 import big { Nat }
 import fractionkey { Bounds, Column, Direction, Fraction, Nulls, Scan }
 import random
-import ./support/engine { Index }
+import ../tests/engine { Index }
 import ./support/helpers { check, long_entry }
 
 // A gear with no driving teeth has no ratio.

@@ -1,7 +1,7 @@
 import codec
 import fractionkey { Bounds, Column, Fraction, Scan }
 import random
-import /test/support/engine { Index }
+import ./engine { Index }
 import ./helpers { all_columns, hex, key_in, short_strings }
 import ./samples
 

@@ -1,6 +1,6 @@
 import fractionkey { Bound, Bounds, Column, Fraction }
 import random { Rng }
-import /test/support/engine { Index }
+import ./engine { Index }
 import ./helpers { all_columns, hex, key_in }
 import ./samples
 

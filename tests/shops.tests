@@ -1,7 +1,7 @@
 // Indexes whose leading bytes are a shop's name, in each of the forms that README.md advises.
 
 import fractionkey { Bounds, Column, Fraction, Scan }
-import /test/support/engine { Index }
+import ./engine { Index }
 import ./helpers { all_columns, hex, key_in, short_strings }
 
 const all_values = Bounds { lower: :unbounded, upper: :unbounded }
